@@ -1,0 +1,32 @@
+// The command: its arguments, its files and its exit codes.
+import cli
+import io
+import system
+import ./network { Network }
+import ./network_file
+
+// Finds the bad readings in a survey control network, one rejection at a time.
+data Options {
+  network: cli.File,  // the points, angles and distances
+}
+
+Options is cli.Cli { network as "NETWORK" }
+
+// The review can't begin, for the reason in the message.
+type CannotStart { message: Text }
+
+fn read_network(file: cli.File) -> Network {
+  text = io.read_text(file.path()) catch e { fail CannotStart { message: "{e}" } }
+  network_file.parse(text) catch e { fail CannotStart { message: "line {e.line}: {e.message}" } }
+}
+
+fn report_error(exit_code: u8, message: Str) -> u8 {
+  io.report(exit_code, "blunder-review: {system.unquoted_line(message)}")
+}
+
+fn main() -> u8 {
+  options = cli.read<Options>("blunder-review") catch e { return cli.report(e) }
+  survey = read_network(options.network) catch e { return report_error(2, e.message) }
+  Console.print("Observations: {survey.observations.size}  Unknowns: {survey.unknowns()}")
+  0
+}

@@ -1,0 +1,54 @@
+// A plane control network: its points, and the angles and distances measured between them.
+import math { pi }
+
+// Grid coordinates, in metres.
+pub data Position { east: F64, north: F64 }
+
+// The position of a point that isn't fixed is only approximate.
+pub data Point { name: Text, position: Position, is_fixed: Bool }
+
+// What was measured. The numbers are indexes into the network's points, and an angle is turned
+// clockwise from the backsight to the foresight.
+pub type Measurement =
+  | distance(from: Size, to: Size)
+  | angle(station: Size, backsight: Size, foresight: Size)
+
+pub data Observation {
+  line: Int,  // Its line in the file, by which the engineer knows it.
+  measurement: Measurement,
+  written: Text,  // The value as it appears in the file.
+  value: F64,     // In metres or radians.
+  sigma: F64,     // The standard deviation, in the same unit.
+}
+
+pub data Network { points: List<Point>, observations: List<Observation> }
+
+// The units of standard deviations and residuals. `scale` is one of them in metres or radians.
+pub table Unit | symbol: Str | scale: F64 {
+  millimetre   | "mm"        | 0.001
+  arcsecond    | "sec"       | pi / 648_000.0
+}
+
+pub fn Measurement.unit(self) -> Unit {
+  match self {
+    :distance(_, _) => :millimetre
+    :angle(_, _, _) => :arcsecond
+  }
+}
+
+pub fn Measurement.points(self) -> List<Size> {
+  match self {
+    :distance(from, to) => [from, to]
+    :angle(station, backsight, foresight) => [station, backsight, foresight]
+  }
+}
+
+// Each point that isn't fixed has two unknown coordinates.
+pub fn Network.unknowns(self) -> Int { 2 * @points.count(point => not point.is_fixed) }
+
+// Names a measurement as the file does, as in "angle A B P".
+pub fn Network.describe(self, measurement: Measurement) -> Text {
+  kind = if measurement is :distance(_, _) { "distance" } else { "angle" }
+  names = measurement.points().map(index => @points[index].name).join(" ")
+  "{kind} {names}"
+}
