@@ -1,0 +1,121 @@
+// Symmetric positive definite matrices, stored by their envelope: each row is kept from its first
+// entry that isn't zero up to the diagonal. A Cholesky factor fits in the same envelope, and the
+// inverse's entries there can be found without any of the others, which is all that redundancy
+// numbers need.
+import math
+
+// A pivot this small, beside its row's scale, can't be told from rounding error.
+const smallest_pivot = 1e-11
+
+type Row { first: Size, entries: List<F64> }
+
+pub type Matrix { rows: List<Row> }
+
+// The lower triangle L of a matrix that equals L times its transpose.
+pub type Factor { rows: List<Row> }
+
+// This row is a combination of the earlier ones, or very nearly.
+pub data Singular { row: Size }
+
+fn Row.at(self, column: Int) -> F64 { @entries[column - @first] }
+
+fn Row.between(self, from: Int, to: Int) -> [F64] { @entries[from - @first..to - @first] }
+
+fn add_multiple(edit target: [F64], multiple: F64, source: [F64]) {
+  require target.size == source.size
+
+  for i, value in source { target[i] += multiple * value }
+}
+
+// Returns zeros, with room in each row from its first column to the diagonal.
+pub fn Matrix.new(first_columns: [Size]) -> Matrix {
+  var rows = List<Row>()
+  for i, first in first_columns {
+    rows.push(Row { first, entries: List.filled(i - first + 1, 0.0) })
+  }
+
+  Matrix { rows }
+}
+
+// The entry has to be inside the envelope, on either side of the diagonal.
+pub fn Matrix.at(self, i: Size, j: Size) -> F64 { @rows[max(i, j)].at(min(i, j)) }
+
+// Adds to an entry, and so to its mirror image.
+pub fn Matrix.add(edit self, i: Size, j: Size, value: F64) {
+  edit row = @rows[max(i, j)]
+  row.entries[min(i, j) - row.first] += value
+}
+
+// `scales` has the size of each row's diagonal that counts as ordinary.
+pub fn Matrix.factor(self, scales: [F64]) -> Factor {
+  var done = List<Row>()
+  for i, original in @rows {
+    var row = copy original
+    for j in row.first..i {
+      from = max(row.first, done[j].first)
+      known = math.dot(row.between(from, j), done[j].between(from, j))
+      row.entries[j - row.first] = (row.at(j) - known) / done[j].at(j)
+    }
+
+    pivot = row.at(i) - math.dot(row.between(row.first, i), row.between(row.first, i))
+    if not (pivot > smallest_pivot * scales[i]) { fail Singular { row: i } }  // NaN fails too.
+    row.entries[i - row.first] = pivot.sqrt()
+    done.push(row)
+  }
+
+  Factor { rows: done }
+}
+
+// Returns the x for which the matrix times x is `right_side`.
+pub fn Factor.solve(self, right_side: [F64]) -> List<F64> {
+  var x = copy right_side
+  for i, row in @rows {
+    x[i] = (x[i] - math.dot(row.between(row.first, i), x[row.first..i])) / row.at(i)
+  }
+
+  for i, row in reverse @rows {
+    value = x[i] / row.at(i)
+    x[i] = value
+    add_multiple(edit x[row.first..i], -value, row.between(row.first, i))
+  }
+
+  x
+}
+
+// Returns the inverse's entries that are inside the envelope. This is Takahashi's recurrence, which
+// turns the factor into the inverse a column at a time, from the last.
+pub fn Factor.partial_inverse(self) -> Matrix {
+  var rows = copy @rows
+  var below = List<Size>()                   // The rows under the diagonal that reach the column.
+  var column = List.filled(rows.size, 0.0)   // The factor's column, divided by its diagonal.
+  var product = List.filled(rows.size, 0.0)  // The finished part of the inverse, times `column`.
+
+  for j in reverse 0..rows.size {
+    below.retain(i => rows[i].first <= j)
+    root = rows[j].at(j)
+    for i in below {
+      column[i] = rows[i].at(j) / root
+      product[i] = 0.0
+    }
+
+    for i in below {
+      finished = rows[i].between(j + 1, i)
+      product[i] += math.dot(finished, column[j + 1..i]) + rows[i].at(i) * column[i]
+      add_multiple(edit product[j + 1..i], column[i], finished)
+    }
+
+    var diagonal = 1.0 / (root * root)
+    for i in below {
+      edit row = rows[i]
+      row.entries[j - row.first] = -product[i]
+      diagonal += column[i] * product[i]
+      column[i] = 0.0
+    }
+
+    edit row = rows[j]
+    row.entries[j - row.first] = diagonal
+    below.push(j)
+  }
+
+  Matrix { rows }
+}
