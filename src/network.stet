@@ -29,6 +29,10 @@ pub table Unit | symbol: Str | scale: F64 {
   arcsecond    | "sec"       | pi / 648_000.0
 }
 
+pub fn Position.moved(self, east: F64, north: F64) -> Position {
+  Position { east: @east + east, north: @north + north }
+}
+
 pub fn Measurement.unit(self) -> Unit {
   match self {
     :distance(_, _) => :millimetre

@@ -1,0 +1,179 @@
+// Finds the positions that fit the observations best, by Gauss-Newton iteration.
+import math
+import ./envelope { Factor, Matrix }
+import ./geometry
+import ./network { Network, Observation, Position }
+
+// A gross blunder can slow the iteration from a handful of rounds to hundreds.
+const max_iterations = 500
+const max_halvings = 30
+
+// `points` has the points that aren't fixed. Numbers 2k and 2k + 1 stand for the east and north of
+// `points[k]`, and `first_unknown` leads back from a point to its 2k.
+type Unknowns { points: List<Size>, first_unknown: List<Size?> }
+
+type Term { unknown: Size, coefficient: F64 }
+
+// A linearized observation. It's divided by its standard deviation, so all have the same weight.
+type Equation { terms: List<Term>, misclosure: F64 }
+
+// The residual is adjusted minus measured, in metres or radians.
+pub data Outcome { residual: F64, redundancy: F64 }
+
+// There's an outcome for each observation that was used, in the same order.
+pub data Solution { positions: List<Position>, outcomes: List<Outcome> }
+
+pub type SolveError = undetermined(point: Size) | no_convergence
+
+// `used` has indexes into the network's observations. The iteration always starts from the file's
+// coordinates, so a blunder that has been left out has no hold on the answer.
+pub fn solve(survey: Network, used: [Size]) -> Solution {
+  observations = used.map(index => survey.observations[index])
+  unknowns = Unknowns.new(survey)
+
+  // Grid coordinates run to millions of metres, so a local origin saves several digits.
+  origin = survey.points.first()?.position else Position { east: 0.0, north: 0.0 }
+  var positions = survey.points.map(point => point.position.moved(-origin.east, -origin.north))
+
+  for iteration in 0..max_iterations {
+    equations = observations.map(observation => unknowns.equation(observation, positions))
+    factor = factor_normal_matrix(equations, unknowns.count()) catch singular {
+      if iteration > 0 { fail SolveError.no_convergence }
+      fail SolveError.undetermined(unknowns.points[singular.row / 2])
+    }
+
+    step = factor.solve(right_side(equations, unknowns.count()))
+    if is_negligible(step, equations) {
+      return Solution {
+        positions: unknowns.moved(positions, step, 1.0)
+          .map(position => position.moved(origin.east, origin.north)),
+        outcomes: outcomes(observations, equations, step, factor.partial_inverse()),
+      }
+    }
+
+    positions = descend(observations, unknowns, positions, step)
+  }
+
+  fail SolveError.no_convergence
+}
+
+fn Unknowns.new(survey: Network) -> Unknowns {
+  var points = List<Size>(), first_unknown = List<Size?>.filled(survey.points.size, none)
+  for index, point in survey.points {
+    if point.is_fixed { continue }
+    first_unknown[index] = 2 * points.size
+    points.push(index)
+  }
+
+  Unknowns { points, first_unknown }
+}
+
+fn Unknowns.count(self) -> Size { 2 * @points.size }
+
+fn Unknowns.equation(self, observation: Observation, positions: [Position]) -> Equation {
+  var terms = List<Term>()
+  for slope in geometry.slopes(observation.measurement, positions) {
+    unknown = @first_unknown[slope.point] else continue
+    terms.push(Term { unknown, coefficient: slope.east / observation.sigma })
+    terms.push(Term { unknown: unknown + 1, coefficient: slope.north / observation.sigma })
+  }
+
+  Equation { terms, misclosure: geometry.misclosure(observation, positions) / observation.sigma }
+}
+
+fn Unknowns.moved(self, positions: [Position], step: [F64], fraction: F64) -> List<Position> {
+  var moved = copy positions
+  for k, point in @points {
+    moved[point] = positions[point].moved(fraction * step[2 * k], fraction * step[2 * k + 1])
+  }
+
+  moved
+}
+
+// Returns how many standard deviations the step adds to the computed reading.
+fn Equation.change(self, step: [F64]) -> F64 {
+  math.sum_of(@terms, term => term.coefficient * step[term.unknown])
+}
+
+fn factor_normal_matrix(equations: [Equation], size: Size) -> Factor {
+  var first_columns = List<Size>.filled_by(size, i => i)
+  for equation in equations {
+    lowest = equation.terms.map(term => term.unknown).min() else continue
+    for term in equation.terms {
+      first_columns[term.unknown] = min(first_columns[term.unknown], lowest)
+    }
+  }
+
+  var normal = Matrix.new(first_columns)
+  for equation in equations {
+    for i, a in equation.terms {
+      for b in equation.terms[..=i] {
+        normal.add(a.unknown, b.unknown, a.coefficient * b.coefficient)
+      }
+    }
+  }
+
+  // A point's two unknowns share a scale, so that a weak direction is found even along an axis.
+  normal.factor(List.filled_by(size, i => normal.at(i, i) + normal.at(i ^ 1, i ^ 1)))
+}
+
+fn right_side(equations: [Equation], size: Size) -> List<F64> {
+  var sums = List.filled(size, 0.0)
+  for equation in equations {
+    for term in equation.terms { sums[term.unknown] += term.coefficient * equation.misclosure }
+  }
+
+  sums
+}
+
+// A step is negligible if it changes the readings by less than a ten-thousandth of a standard
+// deviation, or by less than a millionth of their misclosures.
+fn is_negligible(step: [F64], equations: [Equation]) -> Bool {
+  gain = math.sum_of(equations, equation => equation.change(step).powi(2))
+  misfit = math.sum_of(equations, equation => equation.misclosure.powi(2))
+  misfit.is_finite() and gain <= 1e-8 + 1e-12 * misfit
+}
+
+// Takes the step, or as much of it as improves the fit. A gross blunder makes whole steps
+// overshoot.
+fn descend(
+  observations: [Observation],
+  unknowns: Unknowns,
+  positions: [Position],
+  step: [F64],
+) -> List<Position> {
+  before = misfit_at(observations, positions)
+  for halvings in 0..max_halvings {
+    moved = unknowns.moved(positions, step, 0.5.powi(halvings))
+    if misfit_at(observations, moved) < before { return moved }
+  }
+
+  fail SolveError.no_convergence
+}
+
+fn misfit_at(observations: [Observation], positions: [Position]) -> F64 {
+  math.sum_of(observations, each => (geometry.misclosure(each, positions) / each.sigma).powi(2))
+}
+
+fn outcomes(
+  observations: [Observation],
+  equations: [Equation],
+  step: [F64],
+  cofactors: Matrix,
+) -> List<Outcome> {
+  var found = List<Outcome>()
+  for i, equation in equations {
+    // This is the share of an error in the reading that the coordinates would absorb.
+    var leverage = 0.0
+    for a in equation.terms {
+      for b in equation.terms {
+        leverage += a.coefficient * cofactors.at(a.unknown, b.unknown) * b.coefficient
+      }
+    }
+
+    residual = (equation.change(step) - equation.misclosure) * observations[i].sigma
+    found.push(Outcome { residual, redundancy: 1.0 - leverage })
+  }
+
+  found
+}

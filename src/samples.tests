@@ -1,0 +1,74 @@
+// Networks for the other modules' tests.
+import math { tau }
+import random
+import ./network { Measurement, Network, Observation, Point, Position }
+import ./network_file
+
+const bridge_file: [u8] = embed "../examples/bridge.net"
+
+pub fn bridge_text() -> Text { bridge_file.utf8_lossy() }
+
+pub fn network_of(text: Str) -> Network {
+  network_file.parse(text) catch e { panic("{e.message}") }
+}
+
+pub fn bridge() -> Network { network_of(bridge_text()) }
+
+// Returns points in a ring, of which two are fixed. Each new point is tied to the two before it,
+// and there are up to 12 more observations. All have normal errors and no blunders.
+pub fn random_network(seed: u64) -> Network {
+  var rng = random.new(seed), points = List<Point>(), truth = List<Position>()
+  count = 3 + rng.below(5)
+  for i in 0..count {
+    (turn, radius) = (tau * F64(i) / F64(count), 400.0 + 100.0 * rng.float())
+    position = Position { east: 5e5 + radius * turn.sin(), north: 6e6 + radius * turn.cos() }
+    guess = if i < 2 { position } else { position.moved(rng.normal(), rng.normal()) }
+    truth.push(position)
+    points.push(Point { name: "P{i}", position: guess, is_fixed: i < 2 })
+  }
+
+  var measurements = List<Measurement>()
+  for i in 2..count {
+    measurements.extend([:distance(i - 1, i), :angle(i - 1, i - 2, i)])
+  }
+
+  for _ in 0..rng.below(13) {
+    var ends = List<Size>.filled_by(count, i => i)
+    rng.shuffle(edit ends)
+    measurements.push(
+      if rng.below(2) == 0 {
+        :distance(ends[0], ends[1])
+      } else {
+        :angle(ends[0], ends[1], ends[2])
+      }
+    )
+  }
+
+  var observations = List<Observation>()
+  for i, measurement in measurements {
+    sigma = (1.0 + 4.0 * rng.float()) * measurement.unit().scale
+    value = true_value(measurement, truth) + sigma * rng.normal()
+    observations.push(Observation { line: i + 1, measurement, written: "", value, sigma })
+  }
+
+  Network { points, observations }
+}
+
+// This shares no formula with the geometry module.
+pub fn true_value(measurement: Measurement, positions: [Position]) -> F64 {
+  match measurement {
+    :distance(from, to) => {
+      (x, y) = offset(positions[from], positions[to])
+      (x * x + y * y).sqrt()
+    }
+    :angle(station, backsight, foresight) => {
+      (x, y) = offset(positions[station], positions[backsight])
+      (u, v) = offset(positions[station], positions[foresight])
+      (y * u - x * v).atan2(x * u + y * v).floor_mod(tau)
+    }
+  }
+}
+
+fn offset(from: Position, to: Position) -> (F64, F64) {
+  (to.east - from.east, to.north - from.north)
+}
