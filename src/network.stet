@@ -48,11 +48,17 @@ pub fn Measurement.points(self) -> List<Size> {
 }
 
 // Each point that isn't fixed has two unknown coordinates.
-pub fn Network.unknowns(self) -> Int { 2 * @points.count(point => not point.is_fixed) }
+pub fn Network.unknowns(self) -> Size { 2 * @points.count(point => not point.is_fixed) }
 
 // Names a measurement as the file does, as in "angle A B P".
 pub fn Network.describe(self, measurement: Measurement) -> Text {
   kind = if measurement is :distance(_, _) { "distance" } else { "angle" }
   names = measurement.points().map(index => @points[index].name).join(" ")
   "{kind} {names}"
+}
+
+// Names an observation in a message, as in "line 12 (distance A P)".
+pub fn Network.cite(self, index: Size) -> Text {
+  observation = @observations[index]
+  "line {observation.line} ({@describe(observation.measurement)})"
 }

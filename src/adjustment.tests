@@ -1,0 +1,75 @@
+import ./samples { bridge, network_of, random_network }
+
+fn refusal(text: Str) -> Text {
+  survey = network_of(text)
+  _ = adjust(survey, []) catch e { return e.explain(survey) }
+  "none"
+}
+
+fn weighted_squares(survey: Network, adjusted: Adjustment) -> F64 {
+  (adjusted.reference_sigma(survey) else 0.0).powi(2) * F64(adjusted.degrees_of_freedom())
+}
+
+test "redundancy numbers lie from 0 to 1, and sum to the degrees of freedom" (seed: u64) {
+  survey = random_network(seed)
+  var total = 0.0
+  for fit in adjust(survey, []).fits {
+    expect -1e-9 <= fit.redundancy <= 1.0 + 1e-9
+    total += fit.redundancy
+  }
+
+  expect total.is_near(F64(survey.observations.size - 2 * (survey.points.size - 2)), 1e-9)
+}
+
+test "leaving one out lowers the weighted squares by its normalized residual, squared" (seed: u64) {
+  survey = random_network(seed)
+  whole = adjust(survey, [])
+  for fit in whole.fits {
+    if fit.redundancy <= 0.01 { continue }
+    normalized = fit.normalized else panic("it has redundancy")
+    without = adjust(survey, [fit.observation])
+    drop = weighted_squares(survey, whole) - weighted_squares(survey, without)
+    expect drop.is_near(normalized.powi(2), 0.01 * (1.0 + drop))
+    expect (normalized < 0.0) == (fit.residual < 0.0)
+  }
+}
+
+test "a side shot has no redundancy, and can't be left out" {
+  side_shot = each(18, 19)
+  fit = adjust(bridge(), []).fits[side_shot]
+  expect fit.redundancy.abs() < 1e-12 and fit.normalized is none
+  expect adjust(bridge(), [side_shot]) fails :undetermined(5)
+}
+
+const fixed = "fixed A 0 0\nfixed B 100 0\n"
+const intersection = "point P 50 50\ndistance A P 70 3\ndistance B P 70 3\n"
+
+test "as many observations as unknowns is enough, and one fewer isn't" {
+  survey = network_of("{fixed}{intersection}")
+  expect adjust(survey, []).degrees_of_freedom() == 0
+  expect adjust(survey, []).reference_sigma(survey) is none
+  expect adjust(survey, [1]) fails :too_few_observations(1, 2)
+}
+
+test "a network with no unknowns is just checked" {
+  expect adjust(network_of(fixed), []).fits.is_empty()
+
+  fit = adjust(network_of("{fixed}distance A B 100.006 3"), []).fits[0]
+  expect fit.redundancy == 1.0 and (fit.normalized else 0.0).is_near(-2.0, 1e-9)
+}
+
+test "each unsolvable network is explained" {
+  expect refusal("{fixed}point P 5 5") == "there are fewer observations (0) than unknowns (2)"
+  expect refusal("") == "at least two points have to be fixed"
+  expect refusal("{fixed}{intersection.replace("50 50", "100 0")}")
+    == "line 5 (distance B P) joins points that have the same coordinates"
+  expect refusal("{fixed}{intersection.replace("B P", "A P")}")
+    == "the observations don't determine point P"
+  expect refusal("{fixed}{intersection.replace("B P 70", "B P 7")}")
+    == "the adjustment doesn't converge, and line 5 (distance B P) fits the file's coordinates worst"
+}
+
+test "numbers too large or small to compute with are refused" {
+  observation = each("distance A P 1e300 3", "distance A P 70 1e-300", "distance A B 101 1e-320")
+  expect refusal("{fixed}{intersection}{observation}") != "none"
+}
