@@ -24,6 +24,10 @@ pub type Adjustment {
 }
   claim @fits.size >= @unknowns
   claim (total_redundancy(@fits) - F64(@fits.size - @unknowns)).abs() < rounding
+  // No observation that's above the lowest floor escapes the test.
+  claim every fit in @fits {
+    if fit.redundancy > 0.001 { fit.normalized is not none }
+  }
 
 pub type Unsolvable =
   | too_few_observations(observations: Size, unknowns: Size)

@@ -1,0 +1,59 @@
+import ./adjustment { adjust }
+import ./samples { bridge, random_network }
+
+const usual = Criteria { critical: default_critical, floor: default_floor }
+
+// Takes pairs of a normalized residual and a redundancy number.
+fn fits_of(pairs: [(F64, F64)]) -> List<Fit> {
+  List.filled_by(pairs.size, i => {
+    Fit { observation: i, residual: 0.0, normalized: pairs[i].0, redundancy: pairs[i].1 }
+  })
+}
+
+fn proposed(pairs: [(F64, F64)]) -> Size? { propose(fits_of(pairs), usual)?.fit.observation }
+
+test "the largest is proposed, whatever its sign or place" {
+  expect proposed([(4.0, 0.5), (-6.0, 0.2), (5.0, 0.9)]) == 1
+  expect proposed([(1.0, 0.5), (6.0, 0.5), (-6.0, 0.5)]) == 1
+  expect proposed([]) is none
+}
+
+test "reaching the critical value or the floor isn't exceeding it" {
+  expect proposed([(3.29, 0.5), (-3.29, 0.5), (99.0, 0.01)]) is none
+  expect proposed([(3.291, 0.011)]) == 0
+}
+
+test "a larger one with too little redundancy doesn't hide the next" {
+  expect proposed([(99.0, 0.002), (4.0, 0.5)]) == 1
+}
+
+test "rivals are the other suspects of the same size" {
+  fits = fits_of([(8.0, 0.5), (-7.9999, 0.5), (7.9, 0.5), (8.0, 0.002)])
+  suspect = propose(fits, usual) else panic("there are outliers")
+  expect rivals(suspect, fits, usual).map(rival => rival.fit.observation) == [1]
+}
+
+test "the bridge's bad distance is proposed first" {
+  survey = bridge()
+  suspect = propose(adjust(survey, []).fits, usual) else panic("there are outliers")
+  expect survey.cite(suspect.fit.observation) == "line 16 (distance B D)"
+}
+
+test "a lone blunder in exact readings is proposed, or named as a rival" (seed: u64) {
+  var exact = random_network(seed)
+  clean = adjust(exact, [])
+  for fit in clean.fits { exact.observations[fit.observation].value += fit.residual }
+  expect propose(adjust(exact, []).fits, usual) is none
+
+  for fit in clean.fits {
+    if fit.redundancy < 0.02 { continue }
+    var spoiled = copy exact
+    edit observation = spoiled.observations[fit.observation]
+    observation.value += 30.0 * observation.sigma
+
+    fits = adjust(spoiled, []).fits
+    suspect = propose(fits, usual) else panic("the blunder was missed")
+    named = [suspect] + rivals(suspect, fits, usual)
+    expect named.any(each => each.fit.observation == fit.observation)
+  }
+}
