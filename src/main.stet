@@ -2,12 +2,17 @@
 import cli
 import io
 import system
+import ./adjustment
 import ./network { Network }
 import ./network_file
+import ./report
+import ./snooping { Criteria, CriticalValue, Floor }
 
 // Finds the bad readings in a survey control network, one rejection at a time.
 data Options {
   network: cli.File,  // the points, angles and distances
+  critical: CriticalValue = snooping.default_critical,  // propose normalized residuals above this
+  floor: Floor = snooping.default_floor,  // test only observations with more redundancy than this
 }
 
 Options is cli.Cli { network as "NETWORK" }
@@ -27,6 +32,8 @@ fn report_error(exit_code: u8, message: Str) -> u8 {
 fn main() -> u8 {
   options = cli.read<Options>("blunder-review") catch e { return cli.report(e) }
   survey = read_network(options.network) catch e { return report_error(2, e.message) }
-  Console.print("Observations: {survey.observations.size}  Unknowns: {survey.unknowns()}")
+  adjusted = adjustment.adjust(survey, []) catch e { return report_error(2, e.explain(survey)) }
+  criteria = Criteria { critical: options.critical, floor: options.floor }
+  Console.print(report.render(survey, adjusted, criteria))
   0
 }

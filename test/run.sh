@@ -20,7 +20,7 @@ expect_text() {
 
 cp "$(dirname "$0")/../examples/bridge.net" .
 expect_exit 0 "$PROGRAM" bridge.net
-expect_text out 'Observations: 20  Unknowns: 8'
+expect_text out 'Observations: 20  Rejected: 0  Unknowns: 8'
 
 expect_exit 2 "$PROGRAM" missing
 expect_text err 'no such file or folder'

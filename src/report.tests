@@ -1,0 +1,33 @@
+import ./adjustment { adjust }
+import ./samples { bridge }
+
+const usual = Criteria { critical: snooping.default_critical, floor: snooping.default_floor }
+
+// Its numbers were checked against a separate program, with dense matrices and numerical slopes.
+const bridge_report: [u8] = embed "../test/bridge.report"
+
+fn row_for(line: Int, report: Str) -> Text {
+  rows = report.lines().map(row => row.words().list().join(" "))
+  rows.first_where(row => row.starts_with("{line} ")) else panic("no row for line {line}")
+}
+
+test "the whole report" {
+  expect render(bridge(), adjust(bridge(), []), usual) == bridge_report.utf8_lossy()
+}
+
+test "a rejected observation keeps its row" {
+  report = render(bridge(), adjust(bridge(), [4]), usual)
+  expect report.starts_with("Observations: 19  Rejected: 1  Unknowns: 8\nDegrees of freedom: 11 ")
+  expect row_for(16, report) == "16 distance B D 737.931 rejected"
+  expect row_for(31, report).ends_with("WORST")
+}
+
+test "an observation under the floor shows its numbers, but is untested" {
+  report = render(bridge(), adjust(bridge(), []), Criteria { ..usual, floor: 0.6 })
+  expect row_for(16, report) == "16 distance B D 737.931 -26.1 mm -11.87 0.535 untested"
+  expect row_for(31, report) == "31 angle E D A 113-25-33.6 15.8 sec 9.68 0.664 WORST"
+}
+
+test "zero has no sign" {
+  expect decimal(-0.04, 1) == "0.0" and decimal(-0.06, 1) == "-0.1" and decimal(2.5, 2) == "2.50"
+}
