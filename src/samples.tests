@@ -72,3 +72,16 @@ pub fn true_value(measurement: Measurement, positions: [Position]) -> F64 {
 fn offset(from: Position, to: Position) -> (F64, F64) {
   (to.east - from.east, to.north - from.north)
 }
+
+// The distances from A and B are too short to meet, so only the one from C, on line 9, holds P.
+pub const held_by_a_blunder = """
+  fixed A 0 0
+  fixed B 100 0
+  fixed C 50 100
+  point P 50 10
+  distance A P 49.99 3
+  distance A P 49.99 3
+  distance B P 49.99 3
+  distance B P 49.99 3
+  distance C P 90 3
+  """
