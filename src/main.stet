@@ -2,10 +2,10 @@
 import cli
 import io
 import system
-import ./adjustment
 import ./network { Network }
 import ./network_file
-import ./report
+import ./review { Review }
+import ./session
 import ./snooping { Criteria, CriticalValue, Floor }
 
 // Finds the bad readings in a survey control network, one rejection at a time.
@@ -32,8 +32,8 @@ fn report_error(exit_code: u8, message: Str) -> u8 {
 fn main() -> u8 {
   options = cli.read<Options>("blunder-review") catch e { return cli.report(e) }
   survey = read_network(options.network) catch e { return report_error(2, e.message) }
-  adjusted = adjustment.adjust(survey, []) catch e { return report_error(2, e.explain(survey)) }
   criteria = Criteria { critical: options.critical, floor: options.floor }
-  Console.print(report.render(survey, adjusted, criteria))
+  review = Review.new(survey, criteria) catch e { return report_error(2, e.explain(survey)) }
+  session.run(review)
   0
 }

@@ -79,9 +79,11 @@ pub fn Review.decline(edit self) {
   @is_declined = true
 }
 
+pub fn Review.can_go_back(self) -> Bool { @is_declined or not @rejections.is_empty() }
+
 // Undoes the last step, and returns false if there is none.
 pub fn Review.go_back(edit self) -> Bool {
-  claim result == (old @is_declined or not (old @rejections).is_empty())
+  claim result == (old self).can_go_back()
 
   if @is_declined {
     @is_declined = false

@@ -19,7 +19,7 @@ expect_text() {
 }
 
 cp "$(dirname "$0")/../examples/bridge.net" .
-expect_exit 0 "$PROGRAM" bridge.net
+expect_exit 0 "$PROGRAM" bridge.net < /dev/null
 expect_text out 'Observations: 20  Rejected: 0  Unknowns: 8'
 
 expect_exit 2 "$PROGRAM" missing
