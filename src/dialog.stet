@@ -6,12 +6,15 @@ import terminal
 import user
 import extra/prompt { Input, LineResult }
 
+// The input has broken. Asking again could take the answer to one question for another's.
+pub data InputLost { cause: Text }
+
 // Without a terminal, the question is printed as a line and the answer is the next line of input.
 pub fn ask(question: Str) -> LineResult {
   ask_on_terminal(question) catch e {
     match e {
       terminal.NoTerminal(_) => ask_plainly(question)
-      else => :eof  // A signal has arrived, or the terminal is gone.
+      else => fail InputLost { cause: "{e}" }
     }
   }
 }
@@ -23,11 +26,7 @@ fn ask_on_terminal(question: Str) -> LineResult {
 
 fn ask_plainly(question: Str) -> LineResult {
   Console.print(question)
-  line = io.read_stdin_line(system.no_limit) catch e {
-    io.print_error("The answer can't be read: {e}")
-    return :eof
-  }
-
+  line = io.read_stdin_line(system.no_limit) catch e { fail InputLost { cause: "{e}" } }
   if line is some(bytes) { :text(bytes.utf8_lossy()) } else { :eof }
 }
 

@@ -4,6 +4,7 @@ import io
 import system
 import ./network { Network }
 import ./network_file
+import ./rejection_list { Destination }
 import ./review { Review }
 import ./session
 import ./snooping { Criteria, CriticalValue, Floor }
@@ -11,11 +12,13 @@ import ./snooping { Criteria, CriticalValue, Floor }
 // Finds the bad readings in a survey control network, one rejection at a time.
 data Options {
   network: cli.File,  // the points, angles and distances
+  rejections: cli.File,  // where to save the rejections, as CSV
+  replace: Bool,  // save over REJECTIONS if it exists
   critical: CriticalValue = snooping.default_critical,  // propose normalized residuals above this
   floor: Floor = snooping.default_floor,  // test only observations with more redundancy than this
 }
 
-Options is cli.Cli { network as "NETWORK" }
+Options is cli.Cli { network as "NETWORK", rejections as "REJECTIONS" }
 
 // The review can't begin, for the reason in the message.
 type CannotStart { message: Text }
@@ -25,6 +28,24 @@ fn read_network(file: cli.File) -> Network {
   network_file.parse(text) catch e { fail CannotStart { message: "line {e.line}: {e.message}" } }
 }
 
+// A name that can't be used is best refused before the engineer has done any work.
+fn choose_destination(options: Options) -> Destination {
+  path = options.rejections.path()
+  (is_network, exists) = (io.is_same_file(options.network.path(), path), io.exists(path)) catch e {
+    fail CannotStart { message: "{e}" }
+  }
+
+  if is_network {
+    fail CannotStart { message: "the rejections can't be saved over the network" }
+  }
+
+  if exists and not options.replace {
+    fail CannotStart { message: "{options.rejections} exists. To save over it, pass --replace" }
+  }
+
+  Destination { path, may_replace: options.replace }
+}
+
 fn report_error(exit_code: u8, message: Str) -> u8 {
   io.report(exit_code, "blunder-review: {system.unquoted_line(message)}")
 }
@@ -32,8 +53,15 @@ fn report_error(exit_code: u8, message: Str) -> u8 {
 fn main() -> u8 {
   options = cli.read<Options>("blunder-review") catch e { return cli.report(e) }
   survey = read_network(options.network) catch e { return report_error(2, e.message) }
+  destination = choose_destination(options) catch e { return report_error(2, e.message) }
   criteria = Criteria { critical: options.critical, floor: options.floor }
   review = Review.new(survey, criteria) catch e { return report_error(2, e.explain(survey)) }
-  session.run(review)
-  0
+  ending = session.run(review, destination) catch lost {
+    return report_error(1, "nothing was saved: {lost.cause}")
+  }
+
+  match ending {
+    :saved | :quit => 0
+    :cut_short => report_error(1, "the input ended, and nothing was saved")
+  }
 }

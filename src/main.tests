@@ -1,5 +1,8 @@
 // These tests run the real main on a simulated machine.
-import server/scenarios { CommandResult, run_command, write_file }
+import server/scenarios {
+  CommandResult, becomes_true, check_all_or_nothing, read_file, run_command, start_command,
+  write_file,
+}
 import ./samples
 
 const bridge: [u8] = embed "../examples/bridge.net"
@@ -14,26 +17,26 @@ fn cannot_start(message: Str) -> CommandResult {
 
 test "the report uses the critical value and the floor that were given" with scenarios {
   with_tool(() => {
-    expect run_command("bridge.net").stdout
+    expect run_command("bridge.net out.csv").stdout
       .contains("Critical value: 3.29  Redundancy floor: 0.01\n")
-    expect not run_command("bridge.net --critical 12").stdout.contains("WORST")
-    expect not run_command("bridge.net --floor 0.9").stdout.contains("WORST")
-    expect run_command("bridge.net --floor 0")
+    expect not run_command("bridge.net out.csv --critical 12").stdout.contains("WORST")
+    expect not run_command("bridge.net out.csv --floor 0.9").stdout.contains("WORST")
+    expect run_command("bridge.net out.csv --floor 0")
       == cannot_start("--floor: has to be at least 0.001, and below 1 (see --help)")
-    expect run_command("bridge.net --critical 0")
+    expect run_command("bridge.net out.csv --critical 0")
       == cannot_start("--critical: has to be above 0 (see --help)")
   })
 }
 
 test "a file that's missing, has a mistake or can't be adjusted is refused" with scenarios {
   with_tool(() => {
-    expect run_command("x.net") == cannot_start("\"x.net\": no such file or folder")
+    expect run_command("x.net out.csv") == cannot_start("\"x.net\": no such file or folder")
 
     write_file("x.net", "fixed A 0 0\ndistance A P 5 3\n")
-    expect run_command("x.net") == cannot_start("line 2: point P isn't declared")
+    expect run_command("x.net out.csv") == cannot_start("line 2: point P isn't declared")
 
     write_file("x.net", "fixed A 0 0\nfixed B 9 0\npoint P 3 4\ndistance A P 5 3\n")
-    expect run_command("x.net")
+    expect run_command("x.net out.csv")
       == cannot_start("there are fewer observations (1) than unknowns (2)")
   })
 }
@@ -41,7 +44,7 @@ test "a file that's missing, has a mistake or can't be adjusted is refused" with
 // Returns what the tool prints for these answers, with each report cut down to its first line.
 fn conversation(answers: Str) -> Text {
   var kept = "", is_in_report = false, blanks = 0
-  for line in run_command("bridge.net", input: answers).stdout.lines() {
+  for line in run_command("bridge.net out.csv", input: answers).stdout.lines() {
     if not is_in_report and not line.is_empty() { kept.add("{line}\n") }
     if line.starts_with("Observations:") { (is_in_report, blanks) = (true, 0) }
     if line.is_empty() { blanks += 1 }
@@ -57,13 +60,13 @@ const first_proposal = """
   Step 1: reject line 16 (distance B D)?
     Normalized residual -11.87, redundancy 0.535.
     The reading looks 48.7 mm too large.
-  [y]es, [n]o, [r]eport, [q]uit?
+  [y]es, [n]o, [r]eport, [s]ave and finish, [q]uit?
   """
 const second_proposal = """
   Step 2: reject line 31 (angle E D A)?
     Normalized residual 7.76, redundancy 0.645.
     The reading looks 19.3 sec too small.
-  [y]es, [n]o, [b]ack, [r]eport, [q]uit?
+  [y]es, [n]o, [b]ack, [r]eport, [s]ave and finish, [q]uit?
   """
 
 test "each rejection is confirmed, and followed by a new report" with scenarios {
@@ -78,7 +81,7 @@ test "each rejection is confirmed, and followed by a new report" with scenarios 
       Observations: 18  Rejected: 2  Unknowns: 8
       Testing is complete: no tested observation is above 3.29.
       Too little redundancy to test: 2 of 18.
-      [b]ack, [r]eport, [q]uit?
+      [b]ack, [r]eport, [s]ave and finish, [q]uit?
 
       """
   )
@@ -93,7 +96,7 @@ test "going back undoes a decline, and then a rejection" with scenarios {
       {without_one}
       {second_proposal}
       You kept the worst observation, so testing stops here. It distorts the others' residuals.
-      [b]ack, [r]eport, [q]uit?
+      [b]ack, [r]eport, [s]ave and finish, [q]uit?
       {without_one}
       {second_proposal}
       {whole}
@@ -126,5 +129,86 @@ test "observations that the test can't tell apart are named" with scenarios {
     printed = conversation("")
     expect printed.count("The test can't tell it from") == 1
     expect printed.contains("line 34 (distance C M)") and printed.contains("line 36 (distance M C)")
+  })
+}
+
+const header = "\u{feff}step,line,observation,residual,unit,normalized,redundancy,reason\n"
+
+const finding = "largest normalized residual above 3.29"
+const second_row = "2,31,angle E D A 113-25-33.6,12.5,sec,7.76,0.645,"
+
+// The CSV writer quotes a row that has a minus sign, so that no spreadsheet sees a formula in it.
+fn first_row(note: Str) -> Text {
+  `"1","16","distance B D 737.931","-26.1","mm","-11.87","0.535",` + "\"{finding}{note}\"\n"
+}
+
+fn saved_after(answers: Str) -> Text? {
+  expect run_command("bridge.net out.csv --replace", input: answers).exit_code == 0
+  read_file("out.csv")
+}
+
+test "the saved list has the rejections that stand, with their reasons" with scenarios {
+  with_tool(() => {
+    expect saved_after("y\nwrong prism\ny\n\ns\n")
+      == "{header}{first_row(": wrong prism")}{second_row}{finding}\n"
+    expect saved_after("y\nfirst\nb\ny\nagain\ny\n\nb\nn\ns\n") == "{header}{first_row(": again")}"
+    expect saved_after("s\n") == header
+  })
+}
+
+test "rejections aren't dropped silently" with scenarios {
+  with_tool(() => {
+    ended = run_command("bridge.net out.csv", input: "y\n\nq\n")
+    expect ended.exit_code == 1
+    expect ended.stderr == "blunder-review: the input ended, and nothing was saved\n"
+
+    expect run_command("bridge.net out.csv").exit_code == 1
+    expect saved_after("q\n") is none
+    expect saved_after("y\n\nq\ny\n") is none
+    expect saved_after("y\n\nq\n\ns\n") == "{header}{first_row("")}"
+  })
+}
+
+test "the network is never saved over, and an old list only on request" with scenarios {
+  with_tool(() => {
+    expect run_command("bridge.net ./bridge.net --replace", input: "s\n")
+      == cannot_start("the rejections can't be saved over the network")
+    expect read_file("bridge.net") == samples.bridge_text()
+
+    write_file("out.csv", "old")
+    expect run_command("bridge.net out.csv", input: "s\n")
+      == cannot_start("out.csv exists. To save over it, pass --replace")
+    expect read_file("out.csv") == "old"
+  })
+}
+
+test "of two reviews that save to one name, the later keeps its work on screen" with scenarios {
+  with_tool(() => {
+    slow = start_command("bridge.net out.csv")
+    slow.type_text("y\nmine\n")
+    expect becomes_true(1s, () => slow.stdout().contains("Step 2"))
+    expect run_command("bridge.net out.csv", input: "s\n").exit_code == 0
+
+    slow.type_text("s\n")
+    expect becomes_true(1s, () => slow.stderr().contains("That list wasn't saved"))
+    expect slow.stdout().contains("{first_row(": mine")}") and read_file("out.csv") == header
+
+    scenarios.remove_file("out.csv")
+    slow.type_text("s\n")
+    expect slow.wait_for_exit(1s) == 0 and read_file("out.csv") == "{header}{first_row(": mine")}"
+  })
+}
+
+test "whatever fails, the saved list is the old one or the new one" with scenarios {
+  with_tool(() => {
+    write_file("out.csv", "old")
+    check_all_or_nothing("bridge.net out.csv --replace", input: "y\n\ns\n")
+  })
+}
+
+test "an answer that can't be read ends the review" with scenarios {
+  with_tool(() => {
+    fault = "error(Stdin.read, {each(1, 3)}, failed(other))"
+    check_all_or_nothing("bridge.net out.csv --replace", input: "y\n\ns\n", replay: fault)
   })
 }

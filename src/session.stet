@@ -1,5 +1,8 @@
 // The conversation with the engineer.
+import io
+import printf
 import ./dialog
+import ./rejection_list { Destination }
 import ./report { decimal }
 import ./review { Review }
 import ./snooping { Suspect }
@@ -10,23 +13,29 @@ table Command | label: Str {
   no          | "[n]o"
   back        | "[b]ack"
   report      | "[r]eport"
+  save        | "[s]ave and finish"
   quit        | "[q]uit"
 }
 
-pub fn run(take review: Review) {
+// `cut_short` means that the input ended before the engineer chose to save or quit.
+pub type Ending = saved | quit | cut_short
+
+pub fn run(take review: Review, destination: Destination) -> Ending {
   // Nothing is rejected unless the engineer's last command was yes.
   claim before Review.reject(_, _) { last read_command returned some(:yes) }
+  claim if succeeds and result is :saved { Destination.save returned _ }
 
   show_report(review)
   loop {
     Console.print("\n{status(review)}")
-    command = read_command(available_commands(review)) else return
+    command = read_command(available_commands(review)) else return :cut_short
     match command {
       :yes => reject(edit review)
       :no => review.decline() catch _ { panic("no is only offered with a proposal") }
       :back => go_back(edit review)
       :report => show_report(review)
-      :quit => return
+      :save => if save(review, destination) { return :saved }
+      :quit => if confirm_quit(review) { return :quit }
     }
   }
 }
@@ -39,7 +48,7 @@ fn available_commands(review: Review) -> List<Command> {
   Command.all.filter(command => match command {
     :yes | :no => review.proposal() is not none
     :back => review.can_go_back()
-    :report | :quit => true
+    :report | :save | :quit => true
   })
 }
 
@@ -113,4 +122,29 @@ fn reject(edit review: Review) {
 fn go_back(edit review: Review) {
   if not review.go_back() { panic("back is only offered after a step") }
   show_report(review)
+}
+
+// Returns false if it couldn't, and then prints the list so that the work isn't lost.
+fn save(review: Review, destination: Destination) -> Bool {
+  destination.save(review) catch e {
+    for line in rejection_list.render(review).lines() {
+      Console.print(printf.replace_control_chars(line))
+    }
+
+    io.print_error("That list wasn't saved: {e}")
+    return false
+  }
+
+  Console.print("Saved {rejection_count(review)}.")
+  true
+}
+
+fn confirm_quit(review: Review) -> Bool {
+  if review.rejections.is_empty() { return true }
+  answer = dialog.ask("Quit without saving {rejection_count(review)}? [y/N]")
+  answer is :text(typed) and typed.trim().lower_ascii() is "y" | "yes"
+}
+
+fn rejection_count(review: Review) -> Text {
+  review.rejections.size.with_noun("rejection", "rejections")
 }

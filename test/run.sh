@@ -19,10 +19,19 @@ expect_text() {
 }
 
 cp "$(dirname "$0")/../examples/bridge.net" .
-expect_exit 0 "$PROGRAM" bridge.net < /dev/null
+expect_exit 1 "$PROGRAM" bridge.net list.csv < /dev/null
 expect_text out 'Observations: 20  Rejected: 0  Unknowns: 8'
 
-expect_exit 2 "$PROGRAM" missing
+printf 'y\nwrong prism\ny\n\ns\n' > answers
+expect_exit 0 "$PROGRAM" bridge.net list.csv < answers
+expect_text out 'Saved 2 rejections.'
+expect_text list.csv 'above 3.29: wrong prism'
+
+ln -s bridge.net link
+expect_exit 2 "$PROGRAM" bridge.net link --replace < answers
+expect_text err "can't be saved over the network"
+
+expect_exit 2 "$PROGRAM" missing list.csv
 expect_text err 'no such file or folder'
 
 expect_exit 0 "$PROGRAM" --help
