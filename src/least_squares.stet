@@ -3,6 +3,7 @@ import math
 import ./envelope { Factor, Matrix }
 import ./geometry
 import ./network { Network, Observation, Position }
+import ./ordering
 
 // A gross blunder can slow the iteration from a handful of rounds to hundreds.
 const max_iterations = 500
@@ -29,7 +30,7 @@ pub type SolveError = undetermined(point: Size) | no_convergence
 // coordinates, so a blunder that has been left out has no hold on the answer.
 pub fn solve(survey: Network, used: [Size]) -> Solution {
   observations = used.map(index => survey.observations[index])
-  unknowns = Unknowns.new(survey)
+  unknowns = Unknowns.new(survey, observations)
 
   // Grid coordinates run to millions of metres, so a local origin saves several digits.
   origin = survey.points.first()?.position else Position { east: 0.0, north: 0.0 }
@@ -57,14 +58,10 @@ pub fn solve(survey: Network, used: [Size]) -> Solution {
   fail SolveError.no_convergence
 }
 
-fn Unknowns.new(survey: Network) -> Unknowns {
-  var points = List<Size>(), first_unknown = List<Size?>.filled(survey.points.size, none)
-  for index, point in survey.points {
-    if point.is_fixed { continue }
-    first_unknown[index] = 2 * points.size
-    points.push(index)
-  }
-
+fn Unknowns.new(survey: Network, observations: [Observation]) -> Unknowns {
+  points = ordering.free_points(survey.points, observations)
+  var first_unknown = List<Size?>.filled(survey.points.size, none)
+  for k, point in points { first_unknown[point] = 2 * k }
   Unknowns { points, first_unknown }
 }
 
