@@ -12,7 +12,7 @@ type Row { first: Size, entries: List<F64> }
 pub type Matrix { rows: List<Row> }
 
 // The lower triangle L of a matrix that equals L times its transpose.
-pub type Factor { rows: List<Row> }
+pub type Factor { rows: List<Row>, scales: List<F64> }
 
 // This row is a combination of the earlier ones, or very nearly.
 pub data Singular { row: Size }
@@ -63,7 +63,16 @@ pub fn Matrix.factor(self, scales: [F64]) -> Factor {
     done.push(row)
   }
 
-  Factor { rows: done }
+  Factor { rows: done, scales: copy scales }
+}
+
+// In a large singular matrix, rounding can build up a pivot that passes. So this tests the pivot
+// that each row would have had if it came last, which is one over the inverse's diagonal.
+pub fn Factor.check_rank(self) {
+  inverse = @partial_inverse()
+  for i, scale in @scales {
+    if not (1.0 / inverse.at(i, i) > smallest_pivot * scale) { fail Singular { row: i } }
+  }
 }
 
 // Returns the x for which the matrix times x is `right_side`.

@@ -45,3 +45,11 @@ test "a row that depends on an earlier one is named" {
   matrix.add(1, 1, each(0.9, 0.9 + 1e-13, 0.0, F64.nan()))
   expect matrix.factor([1.0, 1.0]) fails Singular { row: 1 }
 }
+
+test "a matrix that's nearly singular is found even if every pivot passes" {
+  var matrix = Matrix.new([0, 0])
+  matrix.add(0, 0, 1e-6)
+  matrix.add(0, 1, 1e-3)
+  matrix.add(1, 1, 1.0 + 1e-8)
+  expect matrix.factor([1.0, 1.0]).check_rank() fails Singular { row: 0 }
+}

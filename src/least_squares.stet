@@ -38,7 +38,12 @@ pub fn solve(survey: Network, used: [Size]) -> Solution {
 
   for iteration in 0..max_iterations {
     equations = observations.map(observation => unknowns.equation(observation, positions))
-    factor = factor_normal_matrix(equations, unknowns.count()) catch singular {
+    factor = {
+      found = factor_normal_matrix(equations, unknowns.count())
+      if iteration == 0 { found.check_rank() }
+      found
+    } catch singular {
+      // Later on, it's the iteration that has led the points into a bad shape.
       if iteration > 0 { fail SolveError.no_convergence }
       fail SolveError.undetermined(unknowns.points[singular.row / 2])
     }

@@ -67,3 +67,9 @@ assert f"Degrees of freedom: {freedom}  Sum of redundancy numbers: {freedom}.000
 with open("list.csv", encoding="utf-8-sig") as file:
     rejected = [lines[int(row["line"]) - 1] for row in csv.DictReader(file)]
 assert rejected == blunders, rejected
+
+# With one corner set free, the grid can swing about the other.
+with open("grid.net", "w") as file:
+    file.write("\n".join(lines + ["fixed Far 0 0"]).replace("fixed P", "point P", 1))
+run = subprocess.run(command, input="q\n", capture_output=True, text=True)
+assert run.returncode == 2 and "don't determine point" in run.stderr, run.stderr
