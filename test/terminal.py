@@ -1,0 +1,49 @@
+#!/usr/bin/env python3
+"""Runs reviews on a real terminal, with a real pager."""
+import os
+import pty
+import select
+
+NETWORK = os.path.join(os.path.dirname(os.path.abspath(__file__)), "..", "examples", "bridge.net")
+CHOICES = "[q]uit?"
+CTRL_C, CTRL_D = "\x03", "\x04"
+
+
+def review(pager, turns):
+    """Waits for each turn's text and types its keys. Returns the exit code."""
+    pid, terminal = pty.fork()
+    if pid == 0:
+        program = os.environ["PROGRAM"]
+        environment = dict(os.environ, PAGER=pager, TERM="xterm")
+        os.execve(program, [program, NETWORK, "list.csv", "--replace"], environment)
+
+    unread = b""
+    for expected, keys in turns:
+        while expected.encode() not in unread:
+            assert select.select([terminal], [], [], 30)[0], f"no {expected!r} in {unread!r}"
+            unread += os.read(terminal, 65536)
+        unread = unread.split(expected.encode(), 1)[1]
+        os.write(terminal, keys.encode())
+
+    return os.waitstatus_to_exitcode(os.waitpid(pid, 0)[1])
+
+
+def step(number, keys):
+    return [(f"Step {number}:", ""), (CHOICES, keys)]
+
+
+# Each report goes to the pager. Ctrl-C backs out of a rejection, and asks before it drops any work.
+turns = step(1, "y\r") + [("Your reason", "wrong prism\r")]
+turns += step(2, "y\r") + [("Your reason", CTRL_C), ("Nothing was rejected.", "")]
+turns += step(2, CTRL_C) + [("Quit without saving 1 rejection?", "\r")]
+turns += step(2, "s\r") + [("Saved 1 rejection.", "")]
+assert review("cat >> paged", turns) == 0
+
+with open("paged") as file:
+    assert [line.split()[3] for line in file if line.startswith("Observations:")] == ["0", "1"]
+with open("list.csv", encoding="utf-8") as file:
+    assert [row.endswith('wrong prism"\n') for row in file] == [False, True]
+
+# If the pager is broken, the report is printed and the review goes on.
+turns = [("WORST", ""), ("The pager failed", "")] + step(1, CTRL_D) + [("nothing was saved", "")]
+assert review("exit 3", turns) == 1
