@@ -23,3 +23,19 @@
 6. Going back gives me exactly what I had before the step.
 7. The saved list has just the observations that are out of the adjustment, each with its reason,
    and saving it never destroys my network file.
+
+## Other rules
+
+- Fixed points are held exactly, so an error in one shows up as bad observations.
+- Where the test can't tell observations apart, the proposal names the others that are within 0.1%
+  of it. Rounding decides which is proposed, or the file's order if they're exactly equal.
+- An observation whose redundancy is under 0.0005 has no normalized residual, and shows `-`.
+- Every adjustment starts from the file's approximate coordinates. If it doesn't converge, the
+  message names the observation that fits those coordinates worst.
+- After a refused step, the same observation is still the proposal.
+- Quitting with rejections asks for confirmation. Ctrl-C at the choices means quit, and at the
+  question about a reason it cancels that rejection.
+- A saved row has the numbers from when its observation was proposed. Its reason is the test's
+  finding, and then the engineer's words if there are any. A declined observation isn't listed.
+- If a save fails, the list is printed and the review goes on. If the pager fails, the report is
+  printed.
