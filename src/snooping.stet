@@ -48,6 +48,7 @@ pub fn propose(fits: [Fit], criteria: Criteria) -> Suspect? {
 
   var worst: Suspect? = none
   for at, fit in fits {
+    // `worst` is the answer for the fits that have been seen.
     invariant if worst is some(so_far) { is_worst_outlier(so_far, fits[..at], criteria) }
     invariant (worst is none) == every earlier in fits[..at] { not is_outlier(earlier, criteria) }
 
