@@ -9,6 +9,11 @@ import ./ordering
 const max_iterations = 500
 const max_halvings = 30
 
+// The iteration ends at a negligible step. It can also stall just short of that, where rounding in
+// the misfit hides what a step gains. These are sizes as `step_size` measures them.
+const negligible_step = 1e-4
+const largest_stalled_step = 1e-2
+
 // `points` has the points that aren't fixed. Numbers 2k and 2k + 1 stand for the east and north of
 // `points[k]`, and `first_unknown` leads back from a point to its 2k.
 type Unknowns { points: List<Size>, first_unknown: List<Size?> }
@@ -49,15 +54,18 @@ pub fn solve(survey: Network, used: [Size]) -> Solution {
     }
 
     step = factor.solve(right_side(equations, unknowns.count()))
-    if is_negligible(step, equations) {
-      return Solution {
-        positions: unknowns.moved(positions, step, 1.0)
-          .map(position => position.moved(origin.east, origin.north)),
-        outcomes: outcomes(observations, equations, step, factor.partial_inverse()),
-      }
+    size = step_size(step, equations)
+    if size > negligible_step and descend(observations, unknowns, positions, step) is some(better) {
+      positions = better
+      continue
     }
 
-    positions = descend(observations, unknowns, positions, step)
+    if not (size <= largest_stalled_step) { fail SolveError.no_convergence }
+    adjusted = unknowns.moved(positions, step, 1.0)
+    return Solution {
+      positions: adjusted.map(position => position.moved(origin.east, origin.north)),
+      outcomes: outcomes(observations, equations, step, factor.partial_inverse()),
+    }
   }
 
   fail SolveError.no_convergence
@@ -128,12 +136,13 @@ fn right_side(equations: [Equation], size: Size) -> List<F64> {
   sums
 }
 
-// A step is negligible if it changes the readings by less than a ten-thousandth of a standard
-// deviation, or by less than a millionth of their misclosures.
-fn is_negligible(step: [F64], equations: [Equation]) -> Bool {
+// Returns how many standard deviations the step changes the readings by. Beside gross misclosures,
+// whose rounding errors are larger too, it's measured in hundredths of those instead.
+fn step_size(step: [F64], equations: [Equation]) -> F64 {
   gain = math.sum_of(equations, equation => equation.change(step).powi(2))
   misfit = math.sum_of(equations, equation => equation.misclosure.powi(2))
-  misfit.is_finite() and gain <= 1e-8 + 1e-12 * misfit
+  if not misfit.is_finite() { fail SolveError.no_convergence }
+  (gain / (1.0 + 1e-4 * misfit)).sqrt()
 }
 
 // Takes the step, or as much of it as improves the fit. A gross blunder makes whole steps
@@ -143,14 +152,14 @@ fn descend(
   unknowns: Unknowns,
   positions: [Position],
   step: [F64],
-) -> List<Position> {
+) -> List<Position>? {
   before = misfit_at(observations, positions)
   for halvings in 0..max_halvings {
     moved = unknowns.moved(positions, step, 0.5.powi(halvings))
     if misfit_at(observations, moved) < before { return moved }
   }
 
-  fail SolveError.no_convergence
+  none
 }
 
 fn misfit_at(observations: [Observation], positions: [Position]) -> F64 {

@@ -40,6 +40,14 @@ test "the bridge's bad distance is proposed first" {
 }
 
 test "a lone blunder in exact readings is proposed, or named as a rival" (seed: u64) {
+  check_lone_blunders(seed)
+}
+
+test "a blunder is found where rounding hides what the last step gains" {
+  check_lone_blunders(6971054412596220731)
+}
+
+fn check_lone_blunders(seed: u64) {
   var exact = random_network(seed)
   clean = adjust(exact, [])
   for fit in clean.fits { exact.observations[fit.observation].value += fit.residual }
