@@ -37,5 +37,6 @@
   question about a reason it cancels that rejection.
 - A saved row has the numbers from when its observation was proposed. Its reason is the test's
   finding, and then the engineer's words if there are any. A declined observation isn't listed.
+- A save fails if the list's name has come to mean the network file since the review began.
 - If a save fails, the list is printed and the review goes on. If the pager fails, the report is
   printed.

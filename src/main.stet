@@ -2,12 +2,16 @@
 import cli
 import io
 import system
+import user
 import ./network { Network }
 import ./network_file
-import ./rejection_list { Destination }
+import ./rejection_list { Destination, IsNetwork, NetworkFile }
 import ./review { Review }
 import ./session
 import ./snooping { Criteria, CriticalValue, Floor }
+
+// Saving the list is the only way that a file is changed. What the pager does is its own affair.
+claim never uses files except [files.read, Destination.save, user.any_pager]
 
 // Finds the bad readings in a survey control network, one rejection at a time.
 data Options {
@@ -30,20 +34,29 @@ fn read_network(file: cli.File) -> Network {
 
 // A name that can't be used is best refused before the engineer has done any work.
 fn choose_destination(options: Options) -> Destination {
-  path = options.rejections.path()
-  (is_network, exists) = (io.is_same_file(options.network.path(), path), io.exists(path)) catch e {
+  claim if succeeds {
+    result.path == options.rejections.path()
+      and result.network.path == options.network.path()
+      and result.may_replace == options.replace
+  }
+
+  {
+    path = options.network.path()
+    destination = Destination {
+      path: options.rejections.path(),
+      may_replace: options.replace,
+      network: NetworkFile { path, at_start: io.stat(path) },
+    }
+
+    if destination.is_network() { fail CannotStart { message: "{IsNetwork {}}" } }
+    if io.exists(destination.path) and not options.replace {
+      fail CannotStart { message: "{options.rejections} exists. To save over it, pass --replace" }
+    }
+
+    destination
+  } catch io.Error(e) {
     fail CannotStart { message: "{e}" }
   }
-
-  if is_network {
-    fail CannotStart { message: "the rejections can't be saved over the network" }
-  }
-
-  if exists and not options.replace {
-    fail CannotStart { message: "{options.rejections} exists. To save over it, pass --replace" }
-  }
-
-  Destination { path, may_replace: options.replace }
 }
 
 fn report_error(exit_code: u8, message: Str) -> u8 {

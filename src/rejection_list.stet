@@ -4,10 +4,37 @@ import io
 import ./report { decimal }
 import ./review { Rejection, Review }
 
-pub data Destination { path: Path, may_replace: Bool }
+// `at_start` tells the network's file by its identity, in case it's renamed during the review.
+pub data NetworkFile { path: Path, at_start: io.Stat? }
+
+pub data Destination { path: Path, may_replace: Bool, network: NetworkFile }
+
+pub data IsNetwork {}
+
+IsNetwork is Shown {
+  fn text(self) -> LogLine { "the rejections can't be saved over the network" }
+}
+
+// The answer can change during a review, as files are moved and folders or links are made.
+pub fn Destination.is_network(self) -> Bool {
+  claim if succeeds and not result {
+    any io.is_same_file(first, second) returned false { first == @network.path and second == @path }
+  }
+
+  if io.is_same_file(@network.path, @path) { return true }
+  @network.at_start is some(network) and io.stat(@path) is some(now) and now.is_same_file(network)
+}
 
 pub fn Destination.save(self, review: Review) {
   claim if not @may_replace { io.save never called }
+
+  // The only call that can replace a file is made after a fresh look at what that file is.
+  claim never uses files except [files.read, io.save, io.save_new]
+  claim before io.save(path, _) {
+    path == @path and last Destination.is_network(self) returned false
+  }
+
+  if @is_network() { fail IsNetwork {} }
 
   // Without a byte-order mark, Excel garbles letters that aren't ASCII.
   text = "\u{feff}{render(review)}"
