@@ -46,9 +46,8 @@ pub fn adjust(survey: Network, left_out: [Size]) -> Adjustment {
     result.fits.map(fit => fit.observation) == remaining(survey, left_out)
   }
 
-  claim if remaining(survey, left_out).size < survey.unknowns() {
-    fails Unsolvable.too_few_observations(_, _)
-  }
+  claim (remaining(survey, left_out).size < survey.unknowns())
+    == fails Unsolvable.too_few_observations(_, _)
 
   used = remaining(survey, left_out)
   unknowns = survey.unknowns()
@@ -75,6 +74,11 @@ pub fn adjust(survey: Network, left_out: [Size]) -> Adjustment {
 // Returns the indexes of the observations that aren't left out, in the file's order.
 pub fn remaining(survey: Network, left_out: [Size]) -> List<Size> {
   claim every i in 0..survey.observations.size { result.has(i) == not left_out.has(i) }
+
+  // Each is a real observation and none comes twice, so the list's size is their number.
+  claim every index in result { index < survey.observations.size }
+  claim every k in 1..result.size { result[k - 1] < result[k] }
+  claim result.size == range_list(0, survey.observations.size).count(i => not left_out.has(i))
 
   List<Size>.filled_by(survey.observations.size, i => i).filter(i => not left_out.has(i))
 }

@@ -73,3 +73,10 @@ test "numbers too large or small to compute with are refused" {
   observation = each("distance A P 1e300 3", "distance A P 70 1e-300", "distance A B 101 1e-320")
   expect refusal("{fixed}{intersection}{observation}") != "none"
 }
+
+test "an index that's left out twice, or doesn't exist, takes no other with it" {
+  survey = network_of("{fixed}{intersection}distance A B 100 3")
+  expect remaining(survey, []) == [0, 1, 2]
+  expect remaining(survey, [1, 7, 1]) == [0, 2]
+  expect remaining(survey, [2, 0, 1]).is_empty()
+}

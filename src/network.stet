@@ -48,7 +48,11 @@ pub fn Measurement.points(self) -> List<Size> {
 }
 
 // Each point that isn't fixed has two unknown coordinates.
-pub fn Network.unknowns(self) -> Size { 2 * @points.count(point => not point.is_fixed) }
+pub fn Network.unknowns(self) -> Size {
+  claim result == @points.sum(point => if point.is_fixed { 0 } else { 2 })
+
+  2 * @points.count(point => not point.is_fixed)
+}
 
 // Names a measurement as the file does, as in "angle A B P".
 pub fn Network.describe(self, measurement: Measurement) -> Text {

@@ -22,6 +22,9 @@ pub type Review {
   claim every k, rejection in @rejections {
     leaves_out(rejection.before, @survey, @rejections[..k])
   }
+  // There are never more rejections than the network can spare.
+  claim @survey.observations.size - @rejections.size
+    >= 2 * @survey.points.count(point => not point.is_fixed)
   // Each was the worst outlier of its time.
   claim every rejection in @rejections {
     is_worst_outlier(rejection.suspect, rejection.before.fits, @criteria)
@@ -31,6 +34,16 @@ spec fn leaves_out(adjusted: Adjustment, survey: Network, rejections: [Rejection
   adjusted.left_out == rejections.map(rejection => rejection.suspect.fit.observation)
     and adjusted.unknowns == survey.unknowns()
     and adjusted.fits.map(fit => fit.observation) == remaining(survey, adjusted.left_out)
+    and adjusted.fits.size + rejections.size == survey.observations.size
+}
+
+// Leaving out an index that was still in lowers the number that remain by exactly one.
+proof fn one_fewer_remains(count: Size, left_out: [Size], index: Size) {
+  require not left_out.has(index)
+  claim range_list(0, count).count(i => not (left_out + [index]).has(i))
+    == range_list(0, count).count(i => not left_out.has(i)) - if index < count { 1 } else { 0 }
+
+  if count > 0 { one_fewer_remains(count - 1, left_out, index) }
 }
 
 pub type Refusal = nothing_proposed | unsolvable(Unsolvable)
@@ -66,6 +79,8 @@ pub fn Review.reject(edit self, note: Str) {
     fail Refusal.unsolvable(e)
   }
 
+  prove remaining(@survey, @current.left_out).has(suspect.fit.observation)
+  proof one_fewer_remains(@survey.observations.size, @current.left_out, suspect.fit.observation)
   before = replace(edit @current, after)
   @rejections.push(Rejection { suspect, note, before })
 }
