@@ -23,7 +23,8 @@ pub type Adjustment {
   pub readonly positions: List<Position>,
 }
   claim @fits.size >= @unknowns
-  claim (total_redundancy(@fits) - F64(@fits.size - @unknowns)).abs() < rounding
+  // The limit is written out, so that a change to `rounding` can't loosen it.
+  claim (total_redundancy(@fits) - F64(@fits.size - @unknowns)).abs() < 0.0005
   // No observation that's above the lowest floor escapes the test.
   claim every fit in @fits {
     if fit.redundancy > 0.001 { fit.normalized is not none }

@@ -80,3 +80,25 @@ test "an index that's left out twice, or doesn't exist, takes no other with it" 
   expect remaining(survey, [1, 7, 1]) == [0, 2]
   expect remaining(survey, [2, 0, 1]).is_empty()
 }
+
+// Each point is 0.2 mm off the line from A to B, so its two distances barely hold it, and rounding
+// spoils its redundancy numbers by some millionths. The points are alike, so those errors add up.
+fn weak_intersections(count: Size) -> Text {
+  var text = "fixed A 0 0\nfixed B 100 100\n"
+  metres = 49.99985.hypot(50.00015)
+  for i in 0..count {
+    text.add("point P{i} 49.99985 50.00015\n")
+    text.add("distance A P{i} {metres} 3\ndistance B P{i} {metres} 3\n")
+  }
+
+  text
+}
+
+test "a network is refused once rounding spoils the sum of its redundancy numbers" {
+  sum = total_redundancy(adjust(network_of(weak_intersections(30)), []).fits)
+  expect 1e-5 < sum.abs() < 0.0005
+
+  expect adjust(network_of(weak_intersections(300)), []) fails :ill_conditioned
+  expect refusal(weak_intersections(300))
+    == "the network is too weak for its redundancy numbers to be computed"
+}
