@@ -32,6 +32,9 @@
 - An observation whose redundancy is under 0.0005 has no normalized residual, and shows `-`.
 - Every adjustment starts from the file's approximate coordinates. If it doesn't converge, the
   message names the observation that fits those coordinates worst.
+- An adjustment has converged when its last step changes the readings by at most 0.01 standard
+  deviations, and its residuals are as near to those of its coordinates. Beside a gross blunder, the
+  limit is about a ten-thousandth of that blunder.
 - After a refused step, the same observation is still the proposal.
 - Quitting with rejections asks for confirmation. Ctrl-C at the choices means quit, and at the
   question about a reason it cancels that rejection.

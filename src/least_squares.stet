@@ -10,7 +10,7 @@ const max_iterations = 500
 const max_halvings = 30
 
 // The iteration ends at a negligible step. It can also stall just short of that, where rounding in
-// the misfit hides what a step gains. These are sizes as `step_size` measures them.
+// the misfit hides what a step gains. These are sizes as `scaled_size` measures them.
 const negligible_step = 1e-4
 const largest_stalled_step = 1e-2
 
@@ -34,6 +34,15 @@ pub type SolveError = undetermined(point: Size) | no_convergence
 // `used` has indexes into the network's observations. The iteration always starts from the file's
 // coordinates, so a blunder that has been left out has no hold on the answer.
 pub fn solve(survey: Network, used: [Size]) -> Solution {
+  // Nothing is reported unless the last step, and the error in taking it, were both small. The
+  // limit is written out, so that a change to the constants can't loosen it.
+  claim before outcomes(_, _, _, _) {
+    (last step_size returned size and size <= 0.01)
+      and (last step_error returned error and error <= 0.01)
+  }
+
+  claim if succeeds { outcomes returned _ }
+
   observations = used.map(index => survey.observations[index])
   unknowns = Unknowns.new(survey, observations)
 
@@ -60,8 +69,12 @@ pub fn solve(survey: Network, used: [Size]) -> Solution {
       continue
     }
 
-    if not (size <= largest_stalled_step) { fail SolveError.no_convergence }
     adjusted = unknowns.moved(positions, step, 1.0)
+    error = step_error(step, equations, observations, adjusted)
+    if not (size <= largest_stalled_step and error <= largest_stalled_step) {
+      fail SolveError.no_convergence
+    }
+
     return Solution {
       positions: adjusted.map(position => position.moved(origin.east, origin.north)),
       outcomes: outcomes(observations, equations, step, factor.partial_inverse()),
@@ -136,13 +149,37 @@ fn right_side(equations: [Equation], size: Size) -> List<F64> {
   sums
 }
 
-// Returns how many standard deviations the step changes the readings by. Beside gross misclosures,
-// whose rounding errors are larger too, it's measured in hundredths of those instead.
+// Returns how much the equations say that the step changes the readings by.
 fn step_size(step: [F64], equations: [Equation]) -> F64 {
-  gain = math.sum_of(equations, equation => equation.change(step).powi(2))
+  scaled_size(math.sum_of(equations, equation => equation.change(step).powi(2)), equations)
+}
+
+// Returns how far the residuals that the equations predict are from those where the step lands.
+// Along a weak direction, a step that seems to change no reading can be kilometres long.
+fn step_error(
+  step: [F64],
+  equations: [Equation],
+  observations: [Observation],
+  landing: [Position],
+) -> F64 {
+  var squares = 0.0
+  for i, equation in equations {
+    predicted = equation.misclosure - equation.change(step)
+    actual = geometry.misclosure(observations[i], landing) / observations[i].sigma
+
+    // Signs are ignored, since an angle's flips at half a turn.
+    squares += (actual.abs() - predicted.abs()).powi(2)
+  }
+
+  scaled_size(squares, equations)
+}
+
+// Turns a sum of squared changes into a number of standard deviations. Beside gross misclosures,
+// whose rounding errors are larger too, it's measured in hundredths of those instead.
+fn scaled_size(squares: F64, equations: [Equation]) -> F64 {
   misfit = math.sum_of(equations, equation => equation.misclosure.powi(2))
   if not misfit.is_finite() { fail SolveError.no_convergence }
-  (gain / (1.0 + 1e-4 * misfit)).sqrt()
+  (squares / (1.0 + 1e-4 * misfit)).sqrt()
 }
 
 // Takes the step, or as much of it as improves the fit. A gross blunder makes whole steps

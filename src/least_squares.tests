@@ -94,3 +94,61 @@ test "distances that can't meet don't converge" {
 
   expect solve_all(survey) fails :no_convergence
 }
+
+// P's distances add up to less than the 100 m from A to B.
+fn out_of_reach(metres: F64, sigma: F64) -> Text {
+  """
+    fixed A 0 0
+    fixed B 100 0
+    point P 50 10
+    distance A P {metres} {sigma}
+    distance B P {metres} {sigma}
+
+    """
+}
+
+// The larger the standard deviation, the smaller the stalled step seems: from 100 down to 0.005.
+test "an iteration that stalls far from its end isn't reported" {
+  survey = network_of(out_of_reach(40.0, each(3.0, 1e3, 1e4, 1e5, 1e6, 3e6)))
+  expect solve_all(survey) fails :no_convergence
+}
+
+// The readings are exact, and their standard deviations are about the size of a rounding error.
+test "an iteration that rounding stalls within a standard deviation of its end isn't reported" {
+  var survey = network_of(bridge_text())
+  truth = solve_all(survey).positions
+  for edit observation in survey.observations {
+    observation.value = true_value(observation.measurement, truth)
+    observation.sigma *= 1e-10
+  }
+
+  expect solve_all(survey) fails :no_convergence
+}
+
+// With 49.99 and 1000, P was once reported 2 km away, with residuals of 0.0 mm.
+test "a gross blunder elsewhere doesn't hide that a point hasn't converged" {
+  unsolvable = out_of_reach(each(49.999, 49.99, 49.9), 3.0)
+  survey = network_of("{unsolvable}distance A B {each(109, 200, 1000)} 3")
+  expect solve_all(survey) fails :no_convergence
+}
+
+test "an iteration that runs out of rounds isn't reported" {
+  expect solve_all(network_of(bridge_text().replace("905.132", "905132"))) fails :no_convergence
+}
+
+test "a gross blunder between fixed points leaves the others' residuals as they were" (seed: u64) {
+  var survey = random_network(seed)
+  clean = solve_all(survey).outcomes
+  survey.observations.push(Observation {
+    line: 99,
+    measurement: :distance(0, 1),
+    written: "",
+    value: 1.0,
+    sigma: 0.003,
+  })
+
+  spoiled = solve_all(survey).outcomes
+  for i, outcome in clean {
+    expect spoiled[i].residual.is_near(outcome.residual, 0.01 * survey.observations[i].sigma)
+  }
+}
