@@ -60,9 +60,27 @@ pub fn propose(fits: [Fit], criteria: Criteria) -> Suspect? {
   worst
 }
 
+spec fn is_rival(fit: Fit, suspect: Suspect, criteria: Criteria) -> Bool {
+  is_outlier(fit, criteria)
+    and fit.observation != suspect.fit.observation
+    and fit.normalized is some(w)
+    and w.abs() >= 0.999 * suspect.size
+}
+
 // Returns the other suspects that are within a thousandth of this one. Where observations only
 // check each other, an error in any of them gives all the same normalized residual.
 pub fn rivals(suspect: Suspect, fits: [Fit], criteria: Criteria) -> List<Suspect> {
+  claim every rival in result { is_rival(rival.fit, suspect, criteria) }
+  claim every rival in result {
+    any fit in fits { identical(fit, rival.fit) }
+  }
+
+  claim every fit in fits {
+    if is_rival(fit, suspect, criteria) {
+      any rival in result { identical(rival.fit, fit) }
+    }
+  }
+
   fits.filter_map(fit => criteria.suspect(fit)).filter(other => {
     other.fit.observation != suspect.fit.observation and other.size >= 0.999 * suspect.size
   })

@@ -33,6 +33,12 @@ test "rivals are the other suspects of the same size" {
   expect rivals(suspect, fits, usual).map(rival => rival.fit.observation) == [1]
 }
 
+test "a rival is within 0.1%, and no further" {
+  fits = fits_of([(999.001, 0.5), (998.999, 0.5), (1000.0, 0.5), (-999.001, 0.5), (-998.999, 0.5)])
+  suspect = propose(fits, usual) else panic("there are outliers")
+  expect rivals(suspect, fits, usual).map(rival => rival.fit.observation) == [0, 3]
+}
+
 test "the bridge's bad distance is proposed first" {
   survey = bridge()
   suspect = propose(adjust(survey, []).fits, usual) else panic("there are outliers")
