@@ -63,6 +63,8 @@ pub fn Network.describe(self, measurement: Measurement) -> Text {
 
 // Names an observation in a message, as in "line 12 (distance A P)".
 pub fn Network.cite(self, index: Size) -> Text {
+  claim result.starts_with("line {@observations[index].line} (")
+
   observation = @observations[index]
   "line {observation.line} ({@describe(observation.measurement)})"
 }

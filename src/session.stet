@@ -23,12 +23,22 @@ pub type Ending = saved | quit | cut_short
 pub fn run(take review: Review, destination: Destination) -> Ending {
   // Nothing is rejected unless the engineer's last command was yes.
   claim before Review.reject(_, _) { last read_command returned some(:yes) }
+
+  // That yes was about this very state, so it can't be used twice or for another proposal.
+  claim before Review.reject(rejecting, _) {
+    last ask_command(shown) returned some(:yes) and identical(shown, rejecting)
+  }
+
+  // The reason that's kept is the answer that was just given.
+  claim before Review.reject(_, note) {
+    last dialog.ask("Your reason, if you know one?") returned :text(typed) and note == typed.trim()
+  }
+
   claim if succeeds and result is :saved { Destination.save returned _ }
 
   show_report(review)
   loop {
-    Console.print("\n{status(review)}")
-    command = read_command(available_commands(review)) else return :cut_short
+    command = ask_command(review) else return :cut_short
     match command {
       :yes => reject(edit review)
       :no => review.decline() catch _ { panic("no is only offered with a proposal") }
@@ -52,8 +62,23 @@ fn available_commands(review: Review) -> List<Command> {
   })
 }
 
-// Returns none if the input has ended.
+// Says where the review stands, and asks what to do. Returns none if the input has ended.
+fn ask_command(review: Review) -> Command? {
+  claim before read_command(_) {
+    last Console.print(text) returned _ and text == "\n{status(review)}"
+  }
+
+  claim if succeeds { last read_command returned command and command == result }
+
+  Console.print("\n{status(review)}")
+  read_command(available_commands(review))
+}
+
 fn read_command(available: [Command]) -> Command? {
+  claim if succeeds and result is some(:yes) {
+    last dialog.ask returned :text(typed) and means_yes(typed)
+  }
+
   question = "{available.map(command => command.label).join(", ")}?"
   loop {
     match dialog.ask(question) {
@@ -69,7 +94,18 @@ fn read_command(available: [Command]) -> Command? {
   }
 }
 
+spec fn means_yes(typed: Str) -> Bool {
+  typed.trim().lower_ascii() == "y" or typed.trim().lower_ascii() == "yes"
+}
+
 fn status(review: Review) -> Text {
+  // The question names the proposal, which is what `Review.reject` takes out.
+  claim if review.proposal() is some(suspect) {
+    result.starts_with(
+      "Step {review.rejections.size + 1}: reject {review.survey.cite(suspect.fit.observation)}?"
+    )
+  }
+
   if review.proposal() is some(suspect) { return proposal_text(review, suspect) }
 
   if review.is_declined {
@@ -84,6 +120,11 @@ fn status(review: Review) -> Text {
 }
 
 fn proposal_text(review: Review, suspect: Suspect) -> Text {
+  "Step {review.rejections.size + 1}: reject {review.survey.cite(suspect.fit.observation)}?\n"
+    + evidence(review, suspect)
+}
+
+fn evidence(review: Review, suspect: Suspect) -> Text {
   (survey, fit) = (review.survey, suspect.fit)
   unit = survey.observations[fit.observation].measurement.unit()
 
@@ -92,7 +133,6 @@ fn proposal_text(review: Review, suspect: Suspect) -> Text {
   direction = if error > 0.0 { "large" } else { "small" }
 
   var lines: List<Text> = [
-    "Step {review.rejections.size + 1}: reject {survey.cite(fit.observation)}?",
     "  Normalized residual {report.normalized_text(fit)}, redundancy {decimal(fit.redundancy, 3)}.",
     "  The reading looks {decimal(error.abs(), 1)} {unit.symbol} too {direction}.",
   ]
