@@ -169,6 +169,17 @@ test "rejections aren't dropped silently" with scenarios {
   })
 }
 
+test "only a yes to quitting drops the rejections" with scenarios {
+  with_tool(() => {
+    for answer in ["y", "yes", " Y ", "YES"] { expect saved_after("y\n\nq\n{answer}\ns\n") is none }
+
+    for answer in ["n", "no", "N", " ", "q", "s", "yep", "ye", "y n"] {
+      expect saved_after("y\n\nq\n{answer}\ns\n") == "{header}{first_row("")}"
+      scenarios.remove_file("out.csv")
+    }
+  })
+}
+
 test "the network is never saved over, and an old list only on request" with scenarios {
   with_tool(() => {
     expect run_command("bridge.net ./bridge.net --replace", input: "s\n")

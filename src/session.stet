@@ -36,6 +36,12 @@ pub fn run(take review: Review, destination: Destination) -> Ending {
 
   claim if succeeds and result is :saved { Destination.save returned _ }
 
+  // Quitting drops no rejection unless the engineer has just agreed to that.
+  claim if succeeds and result is :quit {
+    last ask_command(shown) returned some(:quit)
+      and (shown.rejections.is_empty() or just_said_yes())
+  }
+
   show_report(review)
   loop {
     command = ask_command(review) else return :cut_short
@@ -75,9 +81,7 @@ fn ask_command(review: Review) -> Command? {
 }
 
 fn read_command(available: [Command]) -> Command? {
-  claim if succeeds and result is some(:yes) {
-    last dialog.ask returned :text(typed) and means_yes(typed)
-  }
+  claim if succeeds and result is some(:yes) { just_said_yes() }
 
   question = "{available.map(command => command.label).join(", ")}?"
   loop {
@@ -94,8 +98,9 @@ fn read_command(available: [Command]) -> Command? {
   }
 }
 
-spec fn means_yes(typed: Str) -> Bool {
-  typed.trim().lower_ascii() == "y" or typed.trim().lower_ascii() == "yes"
+spec fn just_said_yes() -> Bool {
+  last dialog.ask returned :text(typed)
+    and (typed.trim().lower_ascii() == "y" or typed.trim().lower_ascii() == "yes")
 }
 
 fn status(review: Review) -> Text {
@@ -180,6 +185,8 @@ fn save(review: Review, destination: Destination) -> Bool {
 }
 
 fn confirm_quit(review: Review) -> Bool {
+  claim if succeeds { result == (review.rejections.is_empty() or just_said_yes()) }
+
   if review.rejections.is_empty() { return true }
   answer = dialog.ask("Quit without saving {rejection_count(review)}? [y/N]")
   answer is :text(typed) and typed.trim().lower_ascii() is "y" | "yes"

@@ -36,6 +36,8 @@ def step(number, keys):
 turns = step(1, "y\r") + [("Your reason", "wrong prism\r")]
 turns += step(2, "y\r") + [("Your reason", CTRL_C), ("Nothing was rejected.", "")]
 turns += step(2, CTRL_C) + [("Quit without saving 1 rejection?", "\r")]
+for keys in ["n\r", CTRL_C, CTRL_D]:
+    turns += step(2, "q\r") + [("Quit without saving 1 rejection?", keys)]
 turns += step(2, "s\r") + [("Saved 1 rejection.", "")]
 assert review("cat >> paged", turns) == 0
 
