@@ -42,9 +42,9 @@ test "a file that's missing, has a mistake or can't be adjusted is refused" with
 }
 
 // Returns what the tool prints for these answers, with each report cut down to its first line.
-fn conversation(answers: Str) -> Text {
+fn conversation(answers: Str, options: Str = "") -> Text {
   var kept = "", is_in_report = false, blanks = 0
-  for line in run_command("bridge.net out.csv", input: answers).stdout.lines() {
+  for line in run_command("bridge.net out.csv {options}", input: answers).stdout.lines() {
     if not is_in_report and not line.is_empty() { kept.add("{line}\n") }
     if line.starts_with("Observations:") { (is_in_report, blanks) = (true, 0) }
     if line.is_empty() { blanks += 1 }
@@ -85,6 +85,39 @@ test "each rejection is confirmed, and followed by a new report" with scenarios 
 
       """
   )
+}
+
+fn completed(critical: Str, untested: Int) -> Text {
+  """
+    {whole}
+    Testing is complete: no tested observation is above {critical}.
+    Too little redundancy to test: {untested} of 20.
+    [r]eport, [s]ave and finish, [q]uit?
+
+    """
+}
+
+test "the verdict has the critical value that was given, and counts all under the floor"
+    with scenarios {
+  with_tool(() => {
+    expect conversation("", "--critical 12.5") == completed("12.5", 2)
+
+    // The worst observation, at -11.87, is among the nine that this floor hides.
+    expect conversation("", "--critical 10 --floor 0.6") == completed("10", 9)
+    expect conversation("", "--floor 0.95") == completed("3.29", 20)
+  })
+}
+
+test "the verdict has no warning if every observation was tested" with scenarios {
+  with_tool(() => {
+    write_file("bridge.net", "fixed A 0 0\nfixed B 100 0\ndistance A B 100.006 3\n")
+    expect conversation("", "--critical 2.5") == """
+      Observations: 1  Rejected: 0  Unknowns: 0
+      Testing is complete: no tested observation is above 2.5.
+      [r]eport, [s]ave and finish, [q]uit?
+
+      """
+  })
 }
 
 test "going back undoes a decline, and then a rejection" with scenarios {

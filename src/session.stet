@@ -111,10 +111,27 @@ fn status(review: Review) -> Text {
     )
   }
 
+  claim if review.proposal() is none and not review.is_declined {
+    result == completion_text(review)
+  }
+
   if review.proposal() is some(suspect) { return proposal_text(review, suspect) }
 
   if review.is_declined {
     return "You kept the worst observation, so testing stops here. It distorts the others' residuals."
+  }
+
+  completion_text(review)
+}
+
+fn completion_text(review: Review) -> Text {
+  proved require every fit in review.current.fits { not snooping.is_outlier(fit, review.criteria) }
+
+  // It counts all that don't exceed the engineer's floor, and not just those with no redundancy.
+  claim {
+    skipped = review.current.fits.count(fit => not (fit.redundancy > review.criteria.floor))
+    warning = "Too little redundancy to test: {skipped} of {review.current.fits.size}."
+    if skipped > 0 { result.ends_with(warning) }
   }
 
   fits = review.current.fits
