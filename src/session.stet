@@ -36,6 +36,13 @@ pub fn run(take review: Review, destination: Destination) -> Ending {
 
   claim if succeeds and result is :saved { Destination.save returned _ }
 
+  // What's saved is the state that the engineer was looking at, and it goes where they asked.
+  claim before Destination.save(to, saving) {
+    identical(to, destination)
+      and last ask_command(shown) returned some(:save)
+      and identical(shown, saving)
+  }
+
   // Quitting drops no rejection unless the engineer has just agreed to that.
   claim if succeeds and result is :quit {
     last ask_command(shown) returned some(:quit)
