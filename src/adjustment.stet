@@ -100,6 +100,8 @@ pub fn Adjustment.reference_sigma(self, survey: Network) -> F64? {
 
 fn new_fit(survey: Network, observation: Size, outcome: Outcome) -> Fit {
   claim result.observation == observation
+  claim identical((result.residual, result.redundancy), (outcome.residual, outcome.redundancy))
+  claim (result.normalized is not none) == (outcome.redundancy >= 0.0005)
 
   sigma = survey.observations[observation].sigma
   normalized = if outcome.redundancy >= rounding {

@@ -64,6 +64,22 @@ fn report_error(exit_code: u8, message: Str) -> u8 {
 }
 
 fn main() -> u8 {
+  // The review is of the file that was named, by the engineer's own critical value and floor.
+  claim before session.run(review, _) {
+    any cli.read<Options>(_, _, _, _, _) returned options {
+      review.criteria.critical == options.critical
+        and review.criteria.floor == options.floor
+        and review.rejections.is_empty()
+        and any read_network(file) returned survey {
+          identical(file, options.network) and identical(survey, review.survey)
+        }
+    }
+  }
+
+  claim before session.run(_, destination) {
+    last choose_destination returned chosen and identical(chosen, destination)
+  }
+
   options = cli.read<Options>("blunder-review") catch e { return cli.report(e) }
   survey = read_network(options.network) catch e { return report_error(2, e.message) }
   destination = choose_destination(options) catch e { return report_error(2, e.message) }

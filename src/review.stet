@@ -50,6 +50,11 @@ pub type Refusal = nothing_proposed | unsolvable(Unsolvable)
 
 pub fn Review.new(take survey: Network, criteria: Criteria) -> Review {
   claim if succeeds { result.rejections.is_empty() and not result.is_declined }
+  claim if succeeds {
+    identical(result.survey, old survey) and identical(result.criteria, criteria)
+  }
+
+  claim if fails { adjust failed _ }
 
   current = adjust(survey, [])
   Review { survey, criteria, current }
@@ -74,6 +79,14 @@ pub fn Review.reject(edit self, note: Str) {
       )
   }
 
+  // It's refused only if there's no proposal, or what would remain can't be adjusted.
+  claim if fails { (old self).proposal() is none or adjust failed _ }
+  claim before adjust(survey, left_out) {
+    identical(survey, old @survey)
+      and (old self).proposal() is some(suspect)
+      and left_out == (old @current.left_out) + [suspect.fit.observation]
+  }
+
   suspect = @proposal() else fail Refusal.nothing_proposed
   after = adjust(@survey, @current.left_out + [suspect.fit.observation]) catch e {
     fail Refusal.unsolvable(e)
@@ -89,6 +102,7 @@ pub fn Review.reject(edit self, note: Str) {
 // a good reading that this one has dragged along.
 pub fn Review.decline(edit self) {
   claim identical(self, Review { ..old self, is_declined: succeeds or old @is_declined })
+  claim succeeds == ((old self).proposal() is not none)
 
   if @proposal() is none { fail Refusal.nothing_proposed }
   @is_declined = true
