@@ -1,8 +1,10 @@
 // These tests run the real main on a simulated machine.
+import csv
 import server/scenarios {
   CommandResult, becomes_true, check_all_or_nothing, read_file, run_command, start_command,
   write_file,
 }
+import ./adjustment
 import ./samples
 
 const bridge: [u8] = embed "../examples/bridge.net"
@@ -255,4 +257,108 @@ test "an answer that can't be read ends the review" with scenarios {
     fault = "error(Stdin.read, {each(1, 3)}, failed(other))"
     check_all_or_nothing("bridge.net out.csv --replace", input: "y\n\ns\n", replay: fault)
   })
+}
+
+// The plain model of a review: a rejection rubs a line out of the file, and starts afresh.
+data Finding { line: Int, normalized: F64, redundancy: F64 }
+data Entry { finding: Finding, note: Text }
+
+fn worst_without(entries: [Entry], critical: F64, floor: F64) -> Finding? {
+  var lines = samples.bridge_text().lines().map(line => copy line)
+  for entry in entries { lines[entry.finding.line - 1] = "" }
+  survey = samples.network_of(lines.join("\n"))
+
+  var findings = List<Finding>()
+  for fit in adjustment.adjust(survey, []).fits {
+    if fit.redundancy <= floor { continue }
+    observation = survey.observations[fit.observation]
+    normalized = fit.residual / (observation.sigma * fit.redundancy.sqrt())
+    findings.push(Finding { line: observation.line, normalized, redundancy: fit.redundancy })
+  }
+
+  findings
+    .sorted_by(each => -each.normalized.abs())
+    .first_where(each => { each.normalized.abs() > critical })
+}
+
+type Action = yes | yes_with_reason | no | back | report | mistype | nearly_quit
+type Actions = List<Action> where it.size <= 24
+
+table Setting | critical: F64 | floor: F64 {
+  usual       | 3.29          | 0.01
+  eager       | 0.01          | 0.001
+  high_floor  | 0.5           | 0.6
+}
+
+fn check_against_model(setting: Setting, actions: [Action]) {
+  var answers = "", entries = List<Entry>(), is_declined = false, questions = List<Text>()
+  for turn in 0..=actions.size {
+    worst = if is_declined { none } else { worst_without(entries, setting.critical, setting.floor) }
+    if worst is some(found) {
+      questions.push("Step {entries.size + 1}: reject line {found.line}")
+    }
+
+    // A command that isn't on offer is typed all the same, and must do nothing.
+    action = actions.get(turn) else break
+    match action {
+      :yes | :yes_with_reason => {
+        answers.add("y\n")
+        found = worst else continue
+        note = if action is :yes { "" } else { "reason {turn}" }
+        answers.add(" {note} \n")
+        entries.push(Entry { finding: found, note })
+      }
+      :no => {
+        answers.add("n\n")
+        if worst is not none { is_declined = true }
+      }
+      :back => {
+        answers.add("b\n")
+        if is_declined { is_declined = false } else { _ = entries.pop() }
+      }
+      :report => answers.add("r\n")
+      :mistype => answers.add("t\n")
+      :nearly_quit => if not entries.is_empty() { answers.add("q\nn\n") }
+    }
+  }
+
+  options = "--replace --critical {setting.critical} --floor {setting.floor}"
+  ended = run_command("bridge.net out.csv {options}", input: "{answers}s\n")
+  expect ended.exit_code == 0
+  expect ended.stdout.ends_with("Saved {entries.size.with_noun("rejection", "rejections")}.\n")
+
+  var asked = ended.stdout.lines()
+    .filter(line => line.starts_with("Step "))
+    .map(line => copy line.cut_text(" (").0)
+  asked.dedup()
+  questions.dedup()
+  expect asked == questions
+
+  last_report = ended.stdout.split_text("Observations:").last() else panic("there's a report")
+  marked = last_report.lines().filter(line => line.ends_with(" rejected"))
+  expect marked.filter_map(line => line.words().first()?.to_int())
+    == entries.map(entry => entry.finding.line).sorted()
+
+  rows = csv.rows(read_file("out.csv") else "", ',')
+  expect rows.size == 1 + entries.size
+  for k, entry in entries {
+    (row, found) = (rows[k + 1], entry.finding)
+    expect row[0] == "{k + 1}" and row[1] == "{found.line}"
+    expect row[5] == found.normalized.to_fixed(2) and row[6] == found.redundancy.to_fixed(3)
+    note = if entry.note.is_empty() { "" } else { ": {entry.note}" }
+    expect row[7] == "largest normalized residual above {setting.critical}{note}"
+  }
+}
+
+test "the questions, the report and the list agree with a plain model" (
+  setting: Setting,
+  actions: Actions,
+) with scenarios {
+  with_tool(() => check_against_model(setting, actions))
+}
+
+test "they agree all the way to the last spare observation, and back" with scenarios {
+  there = List.filled(13, Action.yes_with_reason)
+  actions = there + List.filled(each(0, 5, 13), Action.back) + [Action.yes]
+  with_tool(() => check_against_model(:eager, actions))
 }
