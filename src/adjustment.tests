@@ -69,6 +69,36 @@ test "each unsolvable network is explained" {
     == "the adjustment doesn't converge, and line 5 (distance B P) fits the file's coordinates worst"
 }
 
+test "one fixed point is too few, and an angle's foresight needs a length too" {
+  expect refusal(
+    "{fixed.replace("fixed B", "point B")}{intersection}{"distance A B 100 3\n".repeat(2)}"
+  ) == "at least two points have to be fixed"
+  expect refusal("{fixed}fixed C 0 0\nangle A B C 10-00-00 2")
+    == "line 4 (angle A B C) joins points that have the same coordinates"
+}
+
+test "the one that's blamed is still in, and is the most standard deviations off" {
+  // The file's coordinates miss these by 1 m, 11 m, 41 m and 51 m.
+  survey = network_of("""
+    {fixed}point P 50 10
+    distance A P 49.99 3
+    distance B P 40 3
+    distance B P 10 300
+    distance A B 49 3
+    """)
+
+  expect adjust(survey, []) fails :no_convergence(3)
+  expect adjust(survey, [3]) fails :no_convergence(1)
+}
+
+test "the total counts each redundancy number as it is, even below zero" {
+  fits = [0.5, -0.125, 1.25].map(redundancy => {
+    Fit { observation: 0, residual: 0.0, redundancy, normalized: none }
+  })
+
+  expect total_redundancy(fits) == 1.625
+}
+
 test "numbers too large or small to compute with are refused" {
   observation = each("distance A P 1e300 3", "distance A P 70 1e-300", "distance A B 101 1e-320")
   expect refusal("{fixed}{intersection}{observation}") != "none"

@@ -75,6 +75,7 @@ test "a point that can slide is named" {
 test "gross blunders don't stop the iteration" {
   (right, wrong) = each(
     ("905.132", "509.132"),
+    ("905.132", "9051.32"),
     ("458.790", "1458.790"),
     ("32-22-20.1", "42-22-20.1"),
     ("71-45-09.9", "171-45-09.9"),
@@ -151,4 +152,14 @@ test "a gross blunder between fixed points leaves the others' residuals as they 
   for i, outcome in clean {
     expect spoiled[i].residual.is_near(outcome.residual, 0.01 * survey.observations[i].sigma)
   }
+}
+
+test "a small step that takes an angle's misclosure past half a turn has no error" {
+  survey = network_of("fixed A 0 0\nfixed B 0 100\npoint P 0.001 50\nangle A B P 180-00-00 2")
+  unknowns = Unknowns.new(survey, survey.observations)
+  positions = survey.points.map(point => point.position)
+  equations = [unknowns.equation(survey.observations[0], positions)]
+  step = [-0.002, 0.0]
+  landing = unknowns.moved(positions, step, 1.0)
+  expect step_error(step, equations, survey.observations, landing) < 0.01
 }

@@ -23,8 +23,11 @@ test "the report uses the critical value and the floor that were given" with sce
       .contains("Critical value: 3.29  Redundancy floor: 0.01\n")
     expect not run_command("bridge.net out.csv --critical 12").stdout.contains("WORST")
     expect not run_command("bridge.net out.csv --floor 0.9").stdout.contains("WORST")
-    expect run_command("bridge.net out.csv --floor 0")
-      == cannot_start("--floor: has to be at least 0.001, and below 1 (see --help)")
+    for floor in ["0", "0.00099", "1"] {
+      expect run_command("bridge.net out.csv --floor {floor}")
+        == cannot_start("--floor: has to be at least 0.001, and below 1 (see --help)")
+    }
+
     expect run_command("bridge.net out.csv --critical 0")
       == cannot_start("--critical: has to be above 0 (see --help)")
   })
@@ -188,6 +191,21 @@ test "the saved list has the rejections that stand, with their reasons" with sce
       == "{header}{first_row(": wrong prism")}{second_row}{finding}\n"
     expect saved_after("y\nfirst\nb\ny\nagain\ny\n\nb\nn\ns\n") == "{header}{first_row(": again")}"
     expect saved_after("s\n") == header
+  })
+}
+
+test "commands can be typed in full, and a reason is saved as it was typed" with scenarios {
+  with_tool(() => {
+    note = "Prism at Ødegård was 30 mm off. ".repeat(200).trim()
+    expect saved_after("yes\n{note}\nyes\n\nback\nno\nreport\nsave\n")
+      == "{header}{first_row(": {note}")}"
+  })
+}
+
+test "a list that's printed in place of a save can't command the terminal" with scenarios {
+  with_tool(() => {
+    printed = run_command("bridge.net missing/out.csv", input: "y\n\u{1b}[2Jwind\ns\n").stdout
+    expect printed.contains("[2Jwind") and not printed.contains("\u{1b}")
   })
 }
 

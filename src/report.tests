@@ -28,6 +28,19 @@ test "an observation under the floor shows its numbers, but is untested" {
   expect row_for(31, report) == "31 angle E D A 113-25-33.6 15.8 sec 9.68 0.664 WORST"
 }
 
+test "the heading and the marks follow the engineer's own numbers" {
+  report = render(bridge(), adjust(bridge(), []), Criteria { critical: 7.5, floor: 0.42 })
+  expect report.contains("\nCritical value: 7.5  Redundancy floor: 0.42\n")
+  expect row_for(31, report).ends_with(" 9.68 0.664 high")
+  expect row_for(17, report).ends_with(" 7.06 0.640")
+  expect row_for(18, report).ends_with(" 3.07 0.418 untested")
+}
+
+test "with no degree of freedom, there's no standard deviation of unit weight" {
+  survey = samples.network_of("fixed A 0 0\nfixed B 100 0\n")
+  expect render(survey, adjust(survey, []), usual).contains(" of unit weight: -\n")
+}
+
 test "zero has no sign" {
   expect decimal(-0.04, 1) == "0.0" and decimal(-0.06, 1) == "-0.1" and decimal(2.5, 2) == "2.50"
 }

@@ -47,5 +47,6 @@ with open("list.csv", encoding="utf-8") as file:
     assert [row.endswith('wrong prism"\n') for row in file] == [False, True]
 
 # If the pager is broken, the report is printed and the review goes on.
-turns = [("WORST", ""), ("The pager failed", "")] + step(1, CTRL_D) + [("nothing was saved", "")]
+turns = [("WORST", ""), ("1702.4488", ""), ("The pager failed", "")]
+turns += step(1, CTRL_D) + [("nothing was saved", "")]
 assert review("exit 3", turns) == 1
