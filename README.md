@@ -56,14 +56,32 @@ exceed the floor. An untested observation could be badly wrong without showing i
   redundancy exceeds the floor, and it's above the critical value. If there is such an observation,
   one is proposed, unless you've just declined it.
 - An observation with a redundancy of 0.001 or less is never proposed, whatever the options.
-- A rejection takes out the proposed observation and no other, and happens only when your last
-  command was yes. The review's rejections are exactly the observations that are left out.
-- No adjustment has fewer observations than unknowns, and a refused step changes nothing.
+- A rejection takes out the proposed observation and no other. It happens only after you typed `y` or
+  `yes` to a question that named that observation's line, and one yes rejects only one.
+- No adjustment has fewer observations than unknowns, counting each observation once and two
+  unknowns for each new point. A step is refused only if adjusting the rest fails, and a refused step
+  changes nothing.
 - Going back restores exactly the state before the step.
+- The review uses your critical value and floor. Testing is never called complete while an outlier
+  is left above that floor, and the count of untested observations has all that don't exceed it.
+- The observations that the test can't tell from the proposal are found exactly: they're the other
+  outliers within 0.1% of it. Printing them is only tested.
+- `q` drops rejections only if you then answer `y` or `yes`.
+- The list that's saved is of the state in which you chose `s`. It has one row for each observation
+  that's out of the adjustment and no other, with its line and the reason that you gave for it.
+  The row's other cells, and the CSV's quoting, are only tested.
+- Apart from what your pager does, saving the list is the only way that a file is changed. It replaces
+  a file only with `--replace`.
 
-**Checked at every adjustment:** the redundancy numbers sum to the degrees of freedom, within 0.0005.
-If they don't, the network or the step is refused.
+**Checked as it runs,** and it's proved that these checks can't be skipped:
+- At every adjustment, the redundancy numbers sum to the degrees of freedom, within 0.0005, and the
+  iteration has converged. If not, the network or the step is refused. Adding up the numbers and
+  measuring the convergence are only tested.
+- Just before it replaces a file, it asks the system whether that's the network file, by any name or
+  link, and if so it doesn't save. Another program could still swap the two during the save itself.
 
-**Only tested:** reading the file; the least-squares arithmetic; that a sound network or step is
-accepted, and an undetermined one refused; what the report, the prompts and the saved list say; and
-that the network file is never saved over.
+**Only tested:** reading the file and your answers; the least-squares arithmetic; that a sound network,
+step or save is accepted, and an undetermined network refused; that a network file which is renamed
+during the review isn't saved over; and the rest of what the report and the prompts say, including the
+critical value that they print. Whole reviews are compared with a plain model, which rubs each
+rejected line out of the file and adjusts afresh.
