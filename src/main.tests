@@ -170,6 +170,28 @@ test "observations that the test can't tell apart are named" with scenarios {
   })
 }
 
+test "a reading under the floor is named if the test can't tell it from the proposal"
+    with scenarios {
+  with_tool(() => {
+    // The instrument's reading is 100 mm too long. The tape's is right, and is all that checks it.
+    write_file(
+      "bridge.net",
+      """
+        fixed A 0 0
+        fixed B 0 100
+        point P 50 0
+        angle A B P 90-00-00 2
+        distance A P 50.100 1
+        distance A P 50.000 10
+        """,
+    )
+
+    printed = conversation("")
+    expect printed.contains("Step 1: reject line 6 (distance A P)?")
+    expect printed.contains("The test can't tell it from line 5 (distance A P).")
+  })
+}
+
 const header = "\u{feff}step,line,observation,residual,unit,normalized,redundancy,reason\n"
 
 const finding = "largest normalized residual above 3.29"
