@@ -60,23 +60,23 @@ pub fn propose(fits: [Fit], criteria: Criteria) -> Suspect? {
   worst
 }
 
-spec fn is_rival(fit: Fit, suspect: Suspect, criteria: Criteria) -> Bool {
-  is_outlier(fit, criteria)
-    and fit.observation != suspect.fit.observation
+// The floor and the critical value say what may be proposed, and not which reading may be wrong.
+spec fn is_rival(fit: Fit, suspect: Suspect) -> Bool {
+  fit.observation != suspect.fit.observation
     and fit.normalized is some(w)
-    and w.abs() >= 0.999 * suspect.size
+    and 0.999 * suspect.size <= w.abs() <= 1.001 * suspect.size
 }
 
 // Returns the other suspects that are within a thousandth of this one. Where observations only
 // check each other, an error in any of them gives all the same normalized residual.
 pub fn rivals(suspect: Suspect, fits: [Fit], criteria: Criteria) -> List<Suspect> {
-  claim every rival in result { is_rival(rival.fit, suspect, criteria) }
+  claim every rival in result { is_rival(rival.fit, suspect) }
   claim every rival in result {
     any fit in fits { identical(fit, rival.fit) }
   }
 
   claim every fit in fits {
-    if is_rival(fit, suspect, criteria) {
+    if is_rival(fit, suspect) {
       any rival in result { identical(rival.fit, fit) }
     }
   }

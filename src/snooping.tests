@@ -1,3 +1,4 @@
+import random
 import ./adjustment { adjust }
 import ./samples { bridge, random_network }
 
@@ -51,6 +52,29 @@ test "a lone blunder in exact readings is proposed, or named as a rival" (seed: 
 
 test "a blunder is found where rounding hides what the last step gains" {
   check_lone_blunders(6971054412596220731)
+}
+
+test "whatever the settings, readings that only check each other are all named" (seed: u64) {
+  var rng = random.new(seed)
+
+  // A side shot is measured twice, and one of the readings is off by 10 standard deviations.
+  sigmas = [1.0, 1.0 + 39.0 * rng.float()]
+  metres = 199.032 + 0.01 * sigmas[0].hypot(sigmas[1])
+  var survey = samples.network_of("""
+    fixed C 0 0
+    fixed D 0 100
+    point M 199 0
+    distance C M 199.032 {sigmas[0]}
+    distance M C {metres} {sigmas[1]}
+    angle C D M 90-00-00 2
+    """)
+
+  rng.shuffle(edit survey.observations)
+  criteria = Criteria { critical: 0.1 + 9.8 * rng.float(), floor: 0.001 + 0.498 * rng.float() }
+  fits = adjust(survey, []).fits
+  suspect = propose(fits, criteria) else panic("the blunder was missed")
+  named = [suspect] + rivals(suspect, fits, criteria)
+  expect named.map(each => survey.observations[each.fit.observation].line).sorted() == [4, 5]
 }
 
 fn check_lone_blunders(seed: u64) {
