@@ -28,8 +28,10 @@
 
 - Fixed points are held exactly, so an error in one shows up as bad observations.
 - Where the test can't tell observations apart, the proposal names the others that are within 0.1%
-  of it. Rounding decides which is proposed, or the file's order if they're exactly equal.
-- An observation whose redundancy is under 0.0005 has no normalized residual, and shows `-`.
+  of it, even those under the floor or the critical value. Among the outliers, rounding decides
+  which is proposed, or the file's order if they're exactly equal.
+- An observation whose redundancy is under 0.0005 has no normalized residual. It shows `-`, and is
+  never named beside a proposal.
 - Every adjustment starts from the file's approximate coordinates. If it doesn't converge, the
   message names the observation that fits those coordinates worst.
 - An adjustment has converged when its last step changes the readings by at most 0.01 standard

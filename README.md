@@ -64,8 +64,8 @@ exceed the floor. An untested observation could be badly wrong without showing i
 - Going back restores exactly the state before the step.
 - The review uses your critical value and floor. Testing is never called complete while an outlier
   is left above that floor, and the count of untested observations has all that don't exceed it.
-- The observations that the test can't tell from the proposal are found exactly: they're the other
-  outliers within 0.1% of it. Printing them is only tested.
+- The observations that the test can't tell from the proposal are all found, even untested ones:
+  they're those whose normalized residual is within 0.1% of its own. Printing them is only tested.
 - `q` drops rejections only if you then answer `y` or `yes`.
 - The list that's saved is of the state in which you chose `s`. It has one row for each observation
   that's out of the adjustment and no other, with its line and the reason that you gave for it.

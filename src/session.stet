@@ -166,8 +166,8 @@ fn evidence(review: Review, suspect: Suspect) -> Text {
     "  The reading looks {decimal(error.abs(), 1)} {unit.symbol} too {direction}.",
   ]
 
-  for rival in snooping.rivals(suspect, review.current.fits, review.criteria) {
-    lines.push("  The test can't tell it from {survey.cite(rival.fit.observation)}.")
+  for rival in snooping.rivals(suspect, review.current.fits) {
+    lines.push("  The test can't tell it from {survey.cite(rival.observation)}.")
   }
 
   lines.join("\n")

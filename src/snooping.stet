@@ -67,21 +67,24 @@ spec fn is_rival(fit: Fit, suspect: Suspect) -> Bool {
     and 0.999 * suspect.size <= w.abs() <= 1.001 * suspect.size
 }
 
-// Returns the other suspects that are within a thousandth of this one. Where observations only
-// check each other, an error in any of them gives all the same normalized residual.
-pub fn rivals(suspect: Suspect, fits: [Fit], criteria: Criteria) -> List<Suspect> {
-  claim every rival in result { is_rival(rival.fit, suspect) }
+// Returns the other observations that are within a thousandth of this one, even if they're
+// untested. Where observations only check each other, an error in any gives all the same normalized
+// residual.
+pub fn rivals(suspect: Suspect, fits: [Fit]) -> List<Fit> {
+  claim every rival in result { is_rival(rival, suspect) }
   claim every rival in result {
-    any fit in fits { identical(fit, rival.fit) }
+    any fit in fits { identical(fit, rival) }
   }
 
   claim every fit in fits {
     if is_rival(fit, suspect) {
-      any rival in result { identical(rival.fit, fit) }
+      any rival in result { identical(rival, fit) }
     }
   }
 
-  fits.filter_map(fit => criteria.suspect(fit)).filter(other => {
-    other.fit.observation != suspect.fit.observation and other.size >= 0.999 * suspect.size
+  fits.filter(other => {
+    size = other.normalized?.abs() else return false
+    other.observation != suspect.fit.observation
+      and 0.999 * suspect.size <= size <= 1.001 * suspect.size
   })
 }

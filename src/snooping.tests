@@ -28,16 +28,22 @@ test "a larger one with too little redundancy doesn't hide the next" {
   expect proposed([(99.0, 0.002), (4.0, 0.5)]) == 1
 }
 
-test "rivals are the other suspects of the same size" {
+test "rivals are the others of the same size, even under the floor" {
   fits = fits_of([(8.0, 0.5), (-7.9999, 0.5), (7.9, 0.5), (8.0, 0.002)])
   suspect = propose(fits, usual) else panic("there are outliers")
-  expect rivals(suspect, fits, usual).map(rival => rival.fit.observation) == [1]
+  expect rivals(suspect, fits).map(rival => rival.observation) == [1, 3]
+}
+
+test "a rival can be just short of the critical value, or just larger and untested" {
+  fits = fits_of([(3.291, 0.5), (3.289, 0.5), (-3.294, 0.002), (3.295, 0.002)])
+  suspect = propose(fits, usual) else panic("there is an outlier")
+  expect rivals(suspect, fits).map(rival => rival.observation) == [1, 2]
 }
 
 test "a rival is within 0.1%, and no further" {
   fits = fits_of([(999.001, 0.5), (998.999, 0.5), (1000.0, 0.5), (-999.001, 0.5), (-998.999, 0.5)])
   suspect = propose(fits, usual) else panic("there are outliers")
-  expect rivals(suspect, fits, usual).map(rival => rival.fit.observation) == [0, 3]
+  expect rivals(suspect, fits).map(rival => rival.observation) == [0, 3]
 }
 
 test "the bridge's bad distance is proposed first" {
@@ -73,8 +79,8 @@ test "whatever the settings, readings that only check each other are all named" 
   criteria = Criteria { critical: 0.1 + 9.8 * rng.float(), floor: 0.001 + 0.498 * rng.float() }
   fits = adjust(survey, []).fits
   suspect = propose(fits, criteria) else panic("the blunder was missed")
-  named = [suspect] + rivals(suspect, fits, criteria)
-  expect named.map(each => survey.observations[each.fit.observation].line).sorted() == [4, 5]
+  named = [suspect.fit] + rivals(suspect, fits)
+  expect named.map(each => survey.observations[each.observation].line).sorted() == [4, 5]
 }
 
 fn check_lone_blunders(seed: u64) {
@@ -91,7 +97,7 @@ fn check_lone_blunders(seed: u64) {
 
     fits = adjust(spoiled, []).fits
     suspect = propose(fits, usual) else panic("the blunder was missed")
-    named = [suspect] + rivals(suspect, fits, usual)
-    expect named.any(each => each.fit.observation == fit.observation)
+    named = [suspect.fit] + rivals(suspect, fits)
+    expect named.any(each => each.observation == fit.observation)
   }
 }
