@@ -1,3 +1,4 @@
+import random
 import ./network { Position }
 
 fn points_where(fixed: [Bool]) -> List<Point> {
@@ -24,4 +25,45 @@ test "each new point comes once, however they're linked" (
 test "a shuffled traverse is put in line" {
   order = free_points(points_where([false; 5]), distances([(0, 4), (1, 3), (2, 4), (0, 3)]))
   expect order == [1, 3, 0, 4, 2] or order == [2, 4, 0, 3, 1]
+}
+
+// Adds up how far back in the order each point's earliest neighbor is. That's a quarter of the
+// entries that the normal matrix keeps off its diagonal.
+fn total_reach(order: [Size], pairs: [(Size, Size)]) -> Int {
+  var place = List.filled(order.size, 0), reach = List.filled(order.size, 0)
+  for k, point in order { place[point] = k }
+  for (from, to) in pairs {
+    (earlier, later) = (min(place[from], place[to]), max(place[from], place[to]))
+    reach[later] = max(reach[later], later - earlier)
+  }
+
+  reach.sum()
+}
+
+// Each target is seen from its station and up to two of those before, and may be taped to the last
+// target. Taken a station at a time, a target adds at most 4 to the total reach.
+test "the matrix grows only in step with the number of targets at each station" (seed: u64) {
+  var rng = random.new(seed), pairs = List<(Size, Size)>()
+  (stations, targets, views) = (2 + rng.below(5), 100 + rng.below(100), 1 + rng.below(3))
+  (is_traverse, tapes_in_ten) = (rng.below(2) == 0, rng.below(2) * rng.below(11))
+
+  var names = List<Size>.filled_by(stations * (1 + targets), i => i)
+  rng.shuffle(edit names)
+  for station in 0..stations {
+    if is_traverse and station > 0 { pairs.push((names[station - 1], names[station])) }
+    first = stations + station * targets
+    for target in first..first + targets {
+      for seen_from in max(0, station + 1 - views)..=station {
+        pairs.push((names[seen_from], names[target]))
+      }
+
+      if target > first and rng.below(10) < tapes_in_ten {
+        pairs.push((names[target - 1], names[target]))
+      }
+    }
+  }
+
+  rng.shuffle(edit pairs)
+  order = free_points(points_where(List.filled(names.size, false)), distances(pairs))
+  expect total_reach(order, pairs) <= 10 * names.size
 }
