@@ -244,6 +244,13 @@ test "rejections aren't dropped silently" with scenarios {
   })
 }
 
+test "if the input ends, the rejections are printed" with scenarios {
+  with_tool(() => {
+    ended = run_command("bridge.net out.csv", input: "y\nwrong prism\n{each("", "y\n", "q\n")}")
+    expect ended.exit_code == 1 and ended.stdout.ends_with(first_row(": wrong prism"))
+  })
+}
+
 test "only a yes to quitting drops the rejections" with scenarios {
   with_tool(() => {
     for answer in ["y", "yes", " Y ", "YES"] { expect saved_after("y\n\nq\n{answer}\ns\n") is none }

@@ -9,13 +9,13 @@ CHOICES = "[q]uit?"
 CTRL_C, CTRL_D = "\x03", "\x04"
 
 
-def review(pager, turns):
+def review(pager, turns, term="xterm", network=NETWORK):
     """Waits for each turn's text and types its keys. Returns the exit code."""
     pid, terminal = pty.fork()
     if pid == 0:
         program = os.environ["PROGRAM"]
-        environment = dict(os.environ, PAGER=pager, TERM="xterm")
-        os.execve(program, [program, NETWORK, "list.csv", "--replace"], environment)
+        environment = dict(os.environ, PAGER=pager, TERM=term)
+        os.execve(program, [program, network, "list.csv", "--replace"], environment)
 
     unread = b""
     for expected, keys in turns:
@@ -50,3 +50,22 @@ with open("list.csv", encoding="utf-8") as file:
 turns = [("WORST", ""), ("1702.4488", ""), ("The pager failed", "")]
 turns += step(1, CTRL_D) + [("nothing was saved", "")]
 assert review("exit 3", turns) == 1
+
+# Ctrl-D ends the input, so the list can't be saved. It's printed instead.
+turns = step(1, "y\r") + [("Your reason", "wrong prism\r")] + step(2, CTRL_D)
+assert review("true", turns + [("above 3.29: wrong prism", ""), ("nothing was saved", "")]) == 1
+
+# On a terminal with no line editor, Ctrl-C is a signal. It does the same there.
+turns = step(1, "y\r") + [("Your reason", "wrong prism\r")]
+turns += step(2, "y\r") + [("Your reason", CTRL_C), ("Nothing was rejected.", "")]
+turns += step(2, CTRL_C) + [("Quit without saving 1 rejection?", CTRL_C)]
+turns += step(2, "s\r") + [("Saved 1 rejection.", "")]
+assert review("true", turns, term="dumb") == 0
+
+# Ctrl-C between two questions does nothing. This report is too long for the terminal to hold, so
+# the program is still printing it when the key is pressed.
+with open(NETWORK) as bridge, open("long.net", "w") as file:
+    file.write(bridge.read() + "".join(f"fixed X{i} 0 0\n" for i in range(20000)))
+turns = step(1, "y\r") + [("Your reason", "wrong prism\r"), ("Rejected: 1", CTRL_C)]
+turns += step(2, "s\r") + [("Saved 1 rejection.", "")]
+assert review("", turns, network="long.net") == 0
