@@ -84,8 +84,8 @@ fn main() -> u8 {
   survey = read_network(options.network) catch e { return report_error(2, e.message) }
   destination = choose_destination(options) catch e { return report_error(2, e.message) }
   criteria = Criteria { critical: options.critical, floor: options.floor }
-  review = Review.new(survey, criteria) catch e { return report_error(2, e.explain(survey)) }
-  ending = session.run(review, destination) catch lost {
+  var review = Review.new(survey, criteria) catch e { return report_error(2, e.explain(survey)) }
+  ending = session.run(edit review, destination) catch lost {
     return report_error(1, "nothing was saved: {lost.cause}")
   }
 

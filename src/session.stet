@@ -20,7 +20,7 @@ table Command | label: Str {
 // `cut_short` means that the input ended before the engineer chose to save or quit.
 pub type Ending = saved | quit | cut_short
 
-pub fn run(take review: Review, destination: Destination) -> Ending {
+pub fn run(edit review: Review, destination: Destination) -> Ending {
   // Nothing is rejected unless the engineer's last command was yes.
   claim before Review.reject(_, _) { last read_command returned some(:yes) }
 
@@ -47,6 +47,12 @@ pub fn run(take review: Review, destination: Destination) -> Ending {
   claim if succeeds and result is :quit {
     last ask_command(shown) returned some(:quit)
       and (shown.rejections.is_empty() or just_said_yes())
+  }
+
+  // However else it ends, any rejections are printed, so that the work can be recovered.
+  claim if fails or result is :cut_short {
+    review.rejections.is_empty()
+      or (last print_list(printed) returned _ and identical(printed, review))
   }
 
   show_report(review)
@@ -196,16 +202,19 @@ fn go_back(edit review: Review) {
 // Returns false if it couldn't, and then prints the list so that the work isn't lost.
 fn save(review: Review, destination: Destination) -> Bool {
   destination.save(review) catch e {
-    for line in rejection_list.render(review).lines() {
-      Console.print(printf.replace_control_chars(line))
-    }
-
+    print_list(review)
     io.print_error("That list wasn't saved: {e}")
     return false
   }
 
   Console.print("Saved {rejection_count(review)}.")
   true
+}
+
+fn print_list(review: Review) {
+  for line in rejection_list.render(review).lines() {
+    Console.print(printf.replace_control_chars(line))
+  }
 }
 
 fn confirm_quit(review: Review) -> Bool {
