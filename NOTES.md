@@ -39,8 +39,10 @@
   limit is about a ten-thousandth of that blunder.
 - After a refused step, the same observation is still the proposal.
 - Quitting with rejections asks for confirmation. Ctrl-C at the choices means quit, and at the
-  question about a reason it cancels that rejection. Ctrl-D at the choices ends the input, so it
-  asks nothing and saves nothing.
+  question about a reason it cancels that rejection. Between questions it does nothing, so it takes
+  Ctrl-\ to stop a long readjustment. If the answers are piped in, Ctrl-C ends the program.
+- Ctrl-D at the choices ends the input. If the input ends or breaks, nothing is saved, and any
+  rejections are printed as the list.
 - A saved row has the numbers from when its observation was proposed. Its reason is the test's
   finding, and then the engineer's words if there are any. A declined observation isn't listed.
 - A save fails if the list's name has come to mean the network file since the review began.

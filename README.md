@@ -66,7 +66,8 @@ exceed the floor. An untested observation could be badly wrong without showing i
   is left above that floor, and the count of untested observations has all that don't exceed it.
 - The observations that the test can't tell from the proposal are all found, even untested ones:
   they're those whose normalized residual is within 0.1% of its own. Printing them is only tested.
-- `q` drops rejections only if you then answer `y` or `yes`.
+- `q` drops rejections only if you then answer `y` or `yes`. If your input ends or breaks instead,
+  they're printed. The text that's printed, and Ctrl-C, are only tested.
 - The list that's saved is of the state in which you chose `s`. It has one row for each observation
   that's out of the adjustment and no other, with its line and the reason that you gave for it.
   The row's other cells, and the CSV's quoting, are only tested.

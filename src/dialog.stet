@@ -1,13 +1,21 @@
 // Questions and long output, on a terminal or through pipes.
 import io
 import screen_io
+import sockets
 import system
+import tasks
 import terminal
 import user
 import extra/prompt { Input, LineResult }
 
 // The input has broken. Asking again could take the answer to one question for another's.
 pub data InputLost { cause: Text }
+
+// Keeps a Ctrl-C between two questions from ending the program, along with the engineer's work.
+// Answers that are piped in can be given again, so there it still does.
+pub fn shielded<R, E>(converse: fn() -> R fails E) -> R fails E {
+  if Terminal.is_terminal(:input) { sockets.ignore_signals([:int], converse) } else { converse() }
+}
 
 // Without a terminal, the question is printed as a line and the answer is the next line of input.
 pub fn ask(question: Str) -> LineResult {
@@ -24,7 +32,20 @@ fn ask_on_terminal(question: Str) -> LineResult {
   terminal.prompt(screen => with screen_io.ScreenIo = screen { input.read() })
 }
 
+// A terminal that's too plain for the line editor sends Ctrl-C as a signal.
 fn ask_plainly(question: Str) -> LineResult {
+  if not Terminal.is_terminal(:input) { return read_answer(question) }
+
+  (answer, _) = sockets.until_signal([:int], 5s, () => {
+    read_answer(question) catch lost {
+      if tasks.is_canceled() { :interrupted } else { fail lost }
+    }
+  })
+
+  answer
+}
+
+fn read_answer(question: Str) -> LineResult {
   Console.print(question)
   line = io.read_stdin_line(system.no_limit) catch e { fail InputLost { cause: "{e}" } }
   if line is some(bytes) { :text(bytes.utf8_lossy()) } else { :eof }

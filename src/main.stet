@@ -3,6 +3,7 @@ import cli
 import io
 import system
 import user
+import ./dialog
 import ./network { Network }
 import ./network_file
 import ./rejection_list { Destination, IsNetwork, NetworkFile }
@@ -85,7 +86,7 @@ fn main() -> u8 {
   destination = choose_destination(options) catch e { return report_error(2, e.message) }
   criteria = Criteria { critical: options.critical, floor: options.floor }
   var review = Review.new(survey, criteria) catch e { return report_error(2, e.explain(survey)) }
-  ending = session.run(edit review, destination) catch lost {
+  ending = dialog.shielded(() => session.run(edit review, destination)) catch lost {
     return report_error(1, "nothing was saved: {lost.cause}")
   }
 

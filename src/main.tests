@@ -87,6 +87,7 @@ test "each rejection is confirmed, and followed by a new report" with scenarios 
       Testing is complete: no tested observation is above 3.29.
       Too little redundancy to test: 2 of 18.
       [b]ack, [r]eport, [s]ave and finish, [q]uit?
+      {header.trim_prefix("\u{feff}")}{first_row(": wrong prism")}{second_row}{finding}
 
       """
   )

@@ -56,17 +56,24 @@ pub fn run(edit review: Review, destination: Destination) -> Ending {
   }
 
   show_report(review)
-  loop {
-    command = ask_command(review) else return :cut_short
-    match command {
-      :yes => reject(edit review)
-      :no => review.decline() catch _ { panic("no is only offered with a proposal") }
-      :back => go_back(edit review)
-      :report => show_report(review)
-      :save => if save(review, destination) { return :saved }
-      :quit => if confirm_quit(review) { return :quit }
+  {
+    while ask_command(review) is some(command) {
+      match command {
+        :yes => reject(edit review)
+        :no => review.decline() catch _ { panic("no is only offered with a proposal") }
+        :back => go_back(edit review)
+        :report => show_report(review)
+        :save => if save(review, destination) { return :saved }
+        :quit => if confirm_quit(review) { return :quit }
+      }
     }
+  } catch lost {
+    if not review.rejections.is_empty() { print_list(review) }
+    fail lost
   }
+
+  if not review.rejections.is_empty() { print_list(review) }
+  :cut_short
 }
 
 fn show_report(review: Review) {
