@@ -31,19 +31,21 @@ ln -s bridge.net link
 expect_exit 2 "$PROGRAM" bridge.net link --replace < answers
 expect_text err "can't be saved over the network"
 
-# Runs a review, and has a command change the folder between its rejection and its save.
+# Prints a review's answers, and has a command change the folder between its rejection and its save.
+answer_around() {
+  printf 'y\nwrong prism\n'
+  for _ in $(seq 300); do
+    if grep -q 'Step 2' out; then break; fi
+    sleep 0.1
+  done
+  eval "$1"
+  printf 's\n'
+}
+
 save_after() {
   cp bridge.net site.net
   : > out
-  {
-    printf 'y\nwrong prism\n'
-    for _ in $(seq 300); do
-      if grep -q 'Step 2' out; then break; fi
-      sleep 0.1
-    done
-    eval "$1"
-    printf 's\n'
-  } | expect_exit 1 "$PROGRAM" site.net "$2" --replace
+  answer_around "$1" | expect_exit 1 "$PROGRAM" site.net "$2" --replace
   expect_text err "That list wasn't saved: the rejections can't be saved over the network"
   expect_text out 'above 3.29: wrong prism'
   cmp bridge.net "$2"
@@ -52,6 +54,14 @@ save_after() {
 save_after 'ln -s site.net linked.csv' linked.csv
 save_after 'mkdir new' new/../site.net
 save_after 'mv site.net moved.csv' moved.csv
+
+# An editor puts a new file in the network's place. Many disks give the old one's number to the next
+# file that's made, but that doesn't make it the network.
+cp bridge.net site.net
+: > out
+answer_around 'cp site.net edited; mv edited site.net; echo old > later.csv' \
+  | expect_exit 0 "$PROGRAM" site.net later.csv --replace
+expect_text later.csv 'above 3.29: wrong prism'
 
 expect_exit 2 "$PROGRAM" missing list.csv
 expect_text err 'no such file or folder'
