@@ -46,7 +46,7 @@ fn choose_destination(options: Options) -> Destination {
     destination = Destination {
       path: options.rejections.path(),
       may_replace: options.replace,
-      network: NetworkFile { path, at_start: io.stat(path) },
+      network: NetworkFile { path, opened: io.open(path) },
     }
 
     if destination.is_network() { fail CannotStart { message: "{IsNetwork {}}" } }
@@ -78,7 +78,7 @@ fn main() -> u8 {
   }
 
   claim before session.run(_, destination) {
-    last choose_destination returned chosen and identical(chosen, destination)
+    any choose_destination(_) returned chosen { identical(chosen, destination) }
   }
 
   options = cli.read<Options>("blunder-review") catch e { return cli.report(e) }

@@ -4,8 +4,9 @@ import io
 import ./report { decimal }
 import ./review { Review }
 
-// `at_start` tells the network's file by its identity, in case it's renamed during the review.
-pub data NetworkFile { path: Path, at_start: io.Stat? }
+// `opened` tells the network's file by its identity, in case it's renamed during the review. While
+// it's open, no other file can be given that identity.
+pub data NetworkFile { path: Path, opened: io.File }
 
 pub data Destination { path: Path, may_replace: Bool, network: NetworkFile }
 
@@ -22,7 +23,7 @@ pub fn Destination.is_network(self) -> Bool {
   }
 
   if io.is_same_file(@network.path, @path) { return true }
-  @network.at_start is some(network) and io.stat(@path) is some(now) and now.is_same_file(network)
+  io.stat(@path) is some(now) and now.is_same_file(@network.opened.stat())
 }
 
 pub fn Destination.save(self, review: Review) {

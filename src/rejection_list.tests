@@ -18,7 +18,7 @@ type Mishap = linked | linked_and_edited | renamed
 test "a name that comes to mean the network isn't saved to"
     with Fs, Disk, FileInfo, FileControl = FakeDisk.new() {
   io.save("site.net", "the network")
-  network = NetworkFile { path: "site.net", at_start: io.stat("site.net") }
+  network = NetworkFile { path: "site.net", opened: io.open("site.net") }
   destination = Destination { path: "list.csv", may_replace: true, network }
   expect not destination.is_network()
 
