@@ -77,6 +77,15 @@ fn main() -> u8 {
     }
   }
 
+  // The list goes to the file that was named, and replaces one only if the engineer said so.
+  claim before session.run(_, destination) {
+    any cli.read<Options>(_, _, _, _, _) returned options {
+      destination.path == options.rejections.path()
+        and destination.network.path == options.network.path()
+        and destination.may_replace == options.replace
+    }
+  }
+
   claim before session.run(_, destination) {
     any choose_destination(_) returned chosen { identical(chosen, destination) }
   }

@@ -34,6 +34,11 @@ pub fn run(edit review: Review, destination: Destination) -> Ending {
     last dialog.ask("Your reason, if you know one?") returned :text(typed) and note == typed.trim()
   }
 
+  // A step is undone only when the engineer asks for that, and only the one that they were shown.
+  claim before Review.go_back(undoing) {
+    last ask_command(shown) returned some(:back) and identical(shown, undoing)
+  }
+
   claim if succeeds and result is :saved { Destination.save returned _ }
 
   // What's saved is the state that the engineer was looking at, and it goes where they asked.
