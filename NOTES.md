@@ -11,6 +11,20 @@
 - **What is "a section"?** The first line of the spec uses the word once. It's read as an observation.
 - **Is "unsolvable" only a matter of counting?** A step is also refused if the observations that
   remain are numerous enough but can't be adjusted.
+- **Should gross blunders be screened out before the adjustment?** An angle that's 180° out, or a
+  slipped decimal point, can bend the network until a good reading has the largest normalized
+  residual. That one is proposed, as the spec says. Or the adjustment doesn't converge, and the
+  engineer has to mend the line that's named. Beside a blunder of kilometres, a point that can't be
+  solved can also be reported. Comparing the readings with the file's coordinates first would find
+  these blunders, but would be a second rule for proposing.
+- **Should a proposal warn of an untested reading that's worse?** A bad reading under the floor can
+  push a good one over the critical value. The good one is proposed. The bad one is named only if
+  it's within 0.1%, though the report shows its larger normalized residual.
+- **Should `--replace` save through a link?** It does, so another program that makes the list's name
+  a link to the network, at the instant of the save, can destroy the network. Replacing the link
+  itself would stop that, but the file that an intended link leads to would then stay as it was.
+- **Should a list in a missing folder be refused at the start?** It's found only at the save, and
+  the engineer can then make the folder and save again.
 
 ## Rules that must always hold
 

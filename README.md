@@ -47,7 +47,8 @@ Each line is a point or an observation, in any order, and `#` starts a comment.
 A residual is adjusted minus measured. The redundancy number r is the share of an error that shows
 in the residual, and the normalized residual is residual / (sigma × √r). `WORST` marks the one that's
 proposed, `high` the others above the critical value, and `untested` those whose redundancy doesn't
-exceed the floor. An untested observation could be badly wrong without showing it.
+exceed the floor. An untested observation could be badly wrong without showing it, and can get a good
+one proposed in its place. So can a gross blunder, such as an angle that's 180° out.
 
 ## How far to trust it
 
