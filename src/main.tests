@@ -193,6 +193,88 @@ test "a reading under the floor is named if the test can't tell it from the prop
   })
 }
 
+// Returns the lines that begin each step or follow its "The reading looks…", for this network.
+fn warnings_for(network: Str, answers: Str = "q\n", options: Str = "") -> List<Text> {
+  write_file("bridge.net", network)
+  conversation(answers, options)
+    .lines()
+    .filter(line => line.starts_with("Step ") or line.starts_with("  "))
+    .filter(line => not line.starts_with("  Normalized") and not line.starts_with("  The reading"))
+    .map(line => copy line)
+}
+
+const traverse = """
+  fixed A 1000 1000
+  fixed B 1000 1210
+  point C 1110 1430
+  point D 1250 1500
+  fixed E 1450 1430
+  fixed F 1620 1240
+  angle B A C 206-33-54.2 10
+  angle C B D 216-52-11.6 10
+  angle D C E 225-51-18.4 10
+  angle E D F 208-53-23.2 10
+  distance B C 245.967 5
+  distance C D 156.525 5
+  distance D E 211.896 5
+  """
+
+test "an angle that's 180° out is named, and yes still rejects the proposal" with scenarios {
+  with_tool(() => {
+    write_file("bridge.net", traverse.replace("225-51-18.4", "45-51-18.4"))
+    expect conversation("q\n") == """
+      Observations: 7  Rejected: 0  Unknowns: 4
+      Step 1: reject line 10 (angle E D F)?
+        Normalized residual 28362.55, redundancy 0.676.
+        The reading looks 344868.4 sec too small.
+        Check line 9 (angle D C E) first: it's far from the file's coordinates.
+      [y]es, [n]o, [r]eport, [s]ave and finish, [q]uit?
+
+      """
+
+    rows = csv.rows(saved_after("y\n\ns\n") else "", ',')
+    expect rows.map(row => copy row[1]) == ["line", "10"]
+  })
+}
+
+test "a distance that's booked in feet is named whenever the proposal shows" with scenarios {
+  network = """
+    fixed A 1000 1000
+    fixed B 1000 1280
+    point C 1200 1480
+    point D 1210 1700
+    fixed E 1200 1900
+    fixed F 1100 2000
+    angle B A C 225-00-00.0 10
+    angle C B D 137-36-09.2 10
+    angle D C E 174-32-06.1 10
+    angle E D F 137-51-44.7 10
+    distance B C 282.843 5
+    distance C D 220.227 5
+    distance D E 656.988 5
+    """
+
+  shown: List<Text> = [
+    "Step 1: reject line 12 (distance C D)?",
+    "  Check line 13 (distance D E) first: it's far from the file's coordinates.",
+  ]
+
+  with_tool(() => expect warnings_for(network, each("n\nb\nq\n", "r\nq\n")) == shown + shown)
+}
+
+test "a gross blunder isn't named when it's the proposal, or once it's rejected" with scenarios {
+  network = traverse.replace("206-33", "207-33").replace("216-52", "246-52")
+  with_tool(
+    () => expect warnings_for(network, "y\nbooking slip\ns\n")
+      == ["Step 1: reject line 8 (angle C B D)?", "Step 2: reject line 7 (angle B A C)?"]
+  )
+}
+
+test "rough coordinates set off no warning beside a small blunder" with scenarios {
+  network = traverse.replace("1110 1430", "1170 1380").replace("208-53", "208-56")
+  with_tool(() => expect warnings_for(network) == ["Step 1: reject line 10 (angle E D F)?"])
+}
+
 const header = "\u{feff}step,line,observation,residual,unit,normalized,redundancy,reason\n"
 
 const finding = "largest normalized residual above 3.29"
