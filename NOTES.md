@@ -11,12 +11,6 @@
 - **What is "a section"?** The first line of the spec uses the word once. It's read as an observation.
 - **Is "unsolvable" only a matter of counting?** A step is also refused if the observations that
   remain are numerous enough but can't be adjusted.
-- **Should gross blunders be screened out before the adjustment?** An angle that's 180° out, or a
-  slipped decimal point, can bend the network until a good reading has the largest normalized
-  residual. That one is proposed, as the spec says. Or the adjustment doesn't converge, and the
-  engineer has to mend the line that's named. Beside a blunder of kilometres, a point that can't be
-  solved can also be reported. Comparing the readings with the file's coordinates first would find
-  these blunders, but would be a second rule for proposing.
 - **Should a proposal warn of an untested reading that's worse?** A bad reading under the floor can
   push a good one over the critical value. The good one is proposed. The bad one is named only if
   it's within 0.1%, though the report shows its larger normalized residual.
@@ -37,6 +31,7 @@
 6. Going back gives me exactly what I had before the step.
 7. The saved list has just the observations that are out of the adjustment, each with its reason,
    and saving it never destroys my network file.
+8. A warning never changes which observation is proposed, or what my yes rejects.
 
 ## Other rules
 
@@ -46,6 +41,8 @@
   which is proposed, or the file's order if they're exactly equal.
 - An observation whose redundancy is under 0.0005 has no normalized residual. It shows `-`, and is
   never named beside a proposal.
+- For the "Check" line, multiples of a limit are compared to nine places. So a reading that's exactly
+  at its limit isn't over it, and of two that are equally far, the first in the file is taken.
 - Every adjustment starts from the file's approximate coordinates. If it doesn't converge, the
   message names the observation that fits those coordinates worst.
 - An adjustment has converged when its last step changes the readings by at most 0.01 standard

@@ -48,7 +48,21 @@ A residual is adjusted minus measured. The redundancy number r is the share of a
 in the residual, and the normalized residual is residual / (sigma × √r). `WORST` marks the one that's
 proposed, `high` the others above the critical value, and `untested` those whose redundancy doesn't
 exceed the floor. An untested observation could be badly wrong without showing it, and can get a good
-one proposed in its place. So can a gross blunder, such as an angle that's 180° out.
+one proposed in its place.
+
+## Warnings
+
+A bad reading can get a good one proposed, so the proposal may name others. That never changes what's
+proposed, or what `y` rejects.
+
+    Check line 9 (angle D C E) first: it's far from the file's coordinates.
+
+A gross blunder, such as an angle that's 180° out, bends the whole network. So if the proposal's
+normalized residual is over 100, each observation that's still in the adjustment is compared with the
+value that the file's coordinates give for it. An angle's limit is 20°, and a distance's is a third of
+that value. The one that's off by the largest multiple of its limit is named, if it's over the limit
+and isn't the proposal. This is a hint, and isn't always right. Rough approximate coordinates can set
+it off, and the remedy is to correct the file and start again.
 
 ## How far to trust it
 

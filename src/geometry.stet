@@ -39,7 +39,7 @@ pub fn slopes(measurement: Measurement, positions: [Position]) -> List<Slope> {
   }
 }
 
-fn length(from: Position, to: Position) -> F64 {
+pub fn length(from: Position, to: Position) -> F64 {
   (to.east - from.east).hypot(to.north - from.north)
 }
 

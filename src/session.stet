@@ -5,6 +5,7 @@ import ./dialog
 import ./rejection_list { Destination }
 import ./report { decimal }
 import ./review { Review }
+import ./screening
 import ./snooping { Suspect }
 
 // Each is typed as its name or its first letter.
@@ -186,6 +187,10 @@ fn evidence(review: Review, suspect: Suspect) -> Text {
 
   for rival in snooping.rivals(suspect, review.current.fits) {
     lines.push("  The test can't tell it from {survey.cite(rival.observation)}.")
+  }
+
+  if screening.check_first(survey, suspect, review.current.fits) is some(far) {
+    lines.push("  Check {survey.cite(far)} first: it's far from the file's coordinates.")
   }
 
   lines.join("\n")
