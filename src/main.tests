@@ -275,6 +275,64 @@ test "rough coordinates set off no warning beside a small blunder" with scenario
   with_tool(() => expect warnings_for(network) == ["Step 1: reject line 10 (angle E D F)?"])
 }
 
+// The instrument's reading on line 5 is 100 mm too long. Two tapes are all that check it.
+const taped = """
+  fixed A 0 0
+  fixed B 0 100
+  point P 50 0
+  angle A B P 90-00-00 5
+  distance A P 50.100 1
+  distance A P 50.002 15
+  distance P A 49.997 20
+  """
+
+fn dragged_by(cited: Str) -> Text {
+  "  It may be dragged by {cited}, which is untested but looks worse."
+}
+
+test "an untested reading that looks worse is named, and yes still rejects the proposal"
+    with scenarios {
+  with_tool(() => {
+    write_file("bridge.net", taped)
+    expect conversation("q\n") == """
+      Observations: 4  Rejected: 0  Unknowns: 2
+      Step 1: reject line 6 (distance A P)?
+        Normalized residual 6.50, redundancy 0.996.
+        The reading looks 97.7 mm too small.
+        It may be dragged by line 5 (distance A P), which is untested but looks worse.
+      [y]es, [n]o, [r]eport, [s]ave and finish, [q]uit?
+
+      """
+
+    rows = csv.rows(saved_after("y\n\ns\n") else "", ',')
+    expect rows.map(row => copy row[1]) == ["line", "6"]
+  })
+}
+
+test "each worse reading under the engineer's floor is named, in the file's order" with scenarios {
+  with_tool(
+    () => expect warnings_for(samples.bridge_text(), options: "--floor 0.7") == [
+      "Step 1: reject line 26 (angle B E C)?",
+      dragged_by("line 16 (distance B D)"),
+      dragged_by("line 17 (distance B E)"),
+      dragged_by("line 31 (angle E D A)"),
+    ]
+  )
+}
+
+test "the warnings come in order, and a reading that's named already is still to be checked"
+    with scenarios {
+  network = taped.replace("50.100", "164.042").replace("49.997 20", "50.002 15")
+  with_tool(
+    () => expect warnings_for(network) == [
+      "Step 1: reject line 6 (distance A P)?",
+      "  The test can't tell it from line 7 (distance P A).",
+      dragged_by("line 5 (distance A P)"),
+      "  Check line 5 (distance A P) first: it's far from the file's coordinates.",
+    ]
+  )
+}
+
 const header = "\u{feff}step,line,observation,residual,unit,normalized,redundancy,reason\n"
 
 const finding = "largest normalized residual above 3.29"
