@@ -1,6 +1,7 @@
 // The conversation with the engineer.
 import io
 import printf
+import ./adjustment { Fit }
 import ./dialog
 import ./rejection_list { Destination }
 import ./report { decimal }
@@ -137,6 +138,13 @@ fn status(review: Review) -> Text {
     )
   }
 
+  // The engineer is never asked to reject a reading with no word of one that looks as bad or worse.
+  claim if review.proposal() is some(suspect) {
+    every fit in review.current.fits {
+      if looks_as_bad(fit, suspect) { result.contains(review.survey.cite(fit.observation)) }
+    }
+  }
+
   claim if review.proposal() is none and not review.is_declined {
     result == completion_text(review)
   }
@@ -148,6 +156,13 @@ fn status(review: Review) -> Text {
   }
 
   completion_text(review)
+}
+
+spec fn looks_as_bad(fit: Fit, suspect: Suspect) -> Bool {
+  fit.observation != suspect.fit.observation
+    and fit.normalized is some(w)
+    and suspect.fit.normalized is some(own)
+    and w.abs() >= own.abs()
 }
 
 fn completion_text(review: Review) -> Text {

@@ -30,12 +30,14 @@ test "a lone gross blunder is proposed, or else it's the one to check" (seed: u6
 // The plain model of the warnings, from the ticket's words.
 fn expected_warnings(review: Review, proposed: Size, size: F64) -> List<Text> {
   survey = review.survey
-  var alike = List<Text>(), far = List<Text>(), largest = 1.0
+  var alike = List<Text>(), worse = List<Text>(), far = List<Text>(), largest = 1.0
   for fit in review.current.fits {
     cited = survey.cite(fit.observation)
     if fit.observation != proposed and fit.normalized is some(w) {
       if (w.abs() / size - 1.0).abs() <= 0.001 {
         alike.push("  The test can't tell it from {cited}.")
+      } else if w.abs() > size and fit.redundancy <= review.criteria.floor {
+        worse.push("  It may be dragged by {cited}, which is untested but looks worse.")
       }
     }
 
@@ -47,7 +49,7 @@ fn expected_warnings(review: Review, proposed: Size, size: F64) -> List<Text> {
     }
   }
 
-  alike + far
+  alike + worse + far
 }
 
 fn multiple_of_limit(review: Review, observation: Observation) -> F64 {
