@@ -11,9 +11,6 @@
 - **What is "a section"?** The first line of the spec uses the word once. It's read as an observation.
 - **Is "unsolvable" only a matter of counting?** A step is also refused if the observations that
   remain are numerous enough but can't be adjusted.
-- **Should a proposal warn of an untested reading that's worse?** A bad reading under the floor can
-  push a good one over the critical value. The good one is proposed. The bad one is named only if
-  it's within 0.1%, though the report shows its larger normalized residual.
 - **Should `--replace` save through a link?** It does, so another program that makes the list's name
   a link to the network, at the instant of the save, can destroy the network. Replacing the link
   itself would stop that, but the file that an intended link leads to would then stay as it was.
@@ -32,15 +29,16 @@
 7. The saved list has just the observations that are out of the adjustment, each with its reason,
    and saving it never destroys my network file.
 8. A warning never changes which observation is proposed, or what my yes rejects.
+9. Any other observation whose normalized residual is at least as large as the proposal's, ignoring
+   sign, is named beside it.
 
 ## Other rules
 
 - Fixed points are held exactly, so an error in one shows up as bad observations.
-- Where the test can't tell observations apart, the proposal names the others that are within 0.1%
-  of it, even those under the floor or the critical value. Among the outliers, rounding decides
-  which is proposed, or the file's order if they're exactly equal.
-- An observation whose redundancy is under 0.0005 has no normalized residual. It shows `-`, and is
-  never named beside a proposal.
+- Among outliers that the test can't tell apart, rounding decides which is proposed, or the file's
+  order if they're exactly equal.
+- An observation whose redundancy is under 0.0005 has no normalized residual. It shows `-`, and only
+  the "Check" line can name it beside a proposal.
 - For the "Check" line, multiples of a limit are compared to nine places. So a reading that's exactly
   at its limit isn't over it, and of two that are equally far, the first in the file is taken.
 - Every adjustment starts from the file's approximate coordinates. If it doesn't converge, the

@@ -53,7 +53,16 @@ one proposed in its place.
 ## Warnings
 
 A bad reading can get a good one proposed, so the proposal may name others. That never changes what's
-proposed, or what `y` rejects.
+proposed, or what `y` rejects. The warnings come in this order, and sizes ignore sign.
+
+    The test can't tell it from line 7 (distance P A).
+
+There's one of these for each observation whose normalized residual is within 0.1% of the proposal's,
+even under the floor or the critical value.
+
+    It may be dragged by line 5 (distance A P), which is untested but looks worse.
+
+There's one of these for each untested observation whose normalized residual is more than 0.1% larger.
 
     Check line 9 (angle D C E) first: it's far from the file's coordinates.
 
@@ -80,7 +89,11 @@ it off, and the remedy is to correct the file and start again.
 - The review uses your critical value and floor. Testing is never called complete while an outlier
   is left above that floor, and the count of untested observations has all that don't exceed it.
 - The observations that the test can't tell from the proposal are all found, even untested ones:
-  they're those whose normalized residual is within 0.1% of its own. Printing them is only tested.
+  they're those whose normalized residual is within 0.1% of its own. Printing the smaller ones
+  is only tested.
+- Any other observation whose normalized residual is at least as large as the proposal's, ignoring
+  sign, is named in the question. The rest of what the warnings say is only tested, and so is the
+  choice of a reading to check.
 - `q` drops rejections only if you then answer `y` or `yes`. If your input ends or breaks instead,
   they're printed. The text that's printed, and Ctrl-C, are only tested.
 - The list that's saved is of the state in which you chose `s`. It has one row for each observation

@@ -158,6 +158,7 @@ fn status(review: Review) -> Text {
   completion_text(review)
 }
 
+// Says whether another observation's normalized residual is at least as large, ignoring sign.
 spec fn looks_as_bad(fit: Fit, suspect: Suspect) -> Bool {
   fit.observation != suspect.fit.observation
     and fit.normalized is some(w)
@@ -183,11 +184,25 @@ fn completion_text(review: Review) -> Text {
 }
 
 fn proposal_text(review: Review, suspect: Suspect) -> Text {
+  proved require snooping.is_worst_outlier(suspect, review.current.fits, review.criteria)
+  claim every fit in review.current.fits {
+    if looks_as_bad(fit, suspect) { result.contains(review.survey.cite(fit.observation)) }
+  }
+
+  lines = evidence(review, suspect) + warnings(review, suspect)
+  prove every fit in review.current.fits {
+    if looks_as_bad(fit, suspect) {
+      lines.join("\n").contains(review.survey.cite(fit.observation))
+    }
+  } by {
+    join_keeps(lines, "\n", review.survey.cite(fit.observation))
+  }
+
   "Step {review.rejections.size + 1}: reject {review.survey.cite(suspect.fit.observation)}?\n"
-    + evidence(review, suspect)
+    + lines.join("\n")
 }
 
-fn evidence(review: Review, suspect: Suspect) -> Text {
+fn evidence(review: Review, suspect: Suspect) -> List<Text> {
   (survey, fit) = (review.survey, suspect.fit)
   unit = survey.observations[fit.observation].measurement.unit()
 
@@ -195,20 +210,58 @@ fn evidence(review: Review, suspect: Suspect) -> Text {
   error = -fit.residual / fit.redundancy / unit.scale
   direction = if error > 0.0 { "large" } else { "small" }
 
-  var lines: List<Text> = [
+  [
     "  Normalized residual {report.normalized_text(fit)}, redundancy {decimal(fit.redundancy, 3)}.",
     "  The reading looks {decimal(error.abs(), 1)} {unit.symbol} too {direction}.",
   ]
+}
 
-  for rival in snooping.rivals(suspect, review.current.fits) {
-    lines.push("  The test can't tell it from {survey.cite(rival.observation)}.")
+// Names the other readings that may be the bad one.
+fn warnings(review: Review, suspect: Suspect) -> List<Text> {
+  proved require snooping.is_worst_outlier(suspect, review.current.fits, review.criteria)
+  claim every fit in review.current.fits {
+    if looks_as_bad(fit, suspect) {
+      any line in result { line.contains(review.survey.cite(fit.observation)) }
+    }
   }
 
-  if screening.check_first(survey, suspect, review.current.fits) is some(far) {
+  (survey, fits) = (review.survey, review.current.fits)
+  prove 0.999 * suspect.size <= suspect.size <= 1.001 * suspect.size
+  alike = snooping.rivals(suspect, fits).map(rival => alike_line(survey.cite(rival.observation)))
+  worse = snooping.worse_untested(suspect, fits, review.criteria)
+    .map(each => worse_line(survey.cite(each.observation)))
+  prove every fit in fits {
+    if looks_as_bad(fit, suspect) {
+      alike.has(alike_line(survey.cite(fit.observation)))
+        or worse.has(worse_line(survey.cite(fit.observation)))
+    }
+  }
+
+  var lines = alike + worse
+  if screening.check_first(survey, suspect, fits) is some(far) {
     lines.push("  Check {survey.cite(far)} first: it's far from the file's coordinates.")
   }
 
-  lines.join("\n")
+  lines
+}
+
+fn alike_line(cited: Str) -> Text {
+  claim result.contains(cited)
+
+  "  The test can't tell it from {cited}."
+}
+
+fn worse_line(cited: Str) -> Text {
+  claim result.contains(cited)
+
+  "  It may be dragged by {cited}, which is untested but looks worse."
+}
+
+// What one of the lines contains, their whole text does.
+proof fn join_keeps(lines: [Text], separator: Str, part: Str) {
+  claim if (any line in lines { line.contains(part) }) { lines.join(separator).contains(part) }
+
+  if lines.size > 1 { join_keeps(lines[..lines.size - 1], separator, part) }
 }
 
 fn reject(edit review: Review) {

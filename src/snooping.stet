@@ -88,3 +88,12 @@ pub fn rivals(suspect: Suspect, fits: [Fit]) -> List<Fit> {
       and 0.999 * suspect.size <= size <= 1.001 * suspect.size
   })
 }
+
+// Returns the untested observations that are more than a thousandth larger than this one. An error
+// in one of them shows mostly in the observations that check it.
+pub fn worse_untested(suspect: Suspect, fits: [Fit], criteria: Criteria) -> List<Fit> {
+  fits.filter(other => {
+    size = other.normalized?.abs() else return false
+    not criteria.can_test(other) and size > 1.001 * suspect.size
+  })
+}

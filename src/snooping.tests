@@ -46,6 +46,15 @@ test "a rival is within 0.1%, and no further" {
   expect rivals(suspect, fits).map(rival => rival.observation) == [0, 3]
 }
 
+test "an untested one is a rival within 0.1%, and worse beyond that" {
+  fits =
+    fits_of([(2000.0, 0.01), (1000.0, 0.5), (1000.999, 0.002), (-1001.001, 0.002), (998.0, 0.002)])
+
+  suspect = propose(fits, usual) else panic("there is an outlier")
+  expect rivals(suspect, fits).map(rival => rival.observation) == [2]
+  expect worse_untested(suspect, fits, usual).map(worse => worse.observation) == [0, 3]
+}
+
 test "the bridge's bad distance is proposed first" {
   survey = bridge()
   suspect = propose(adjust(survey, []).fits, usual) else panic("there are outliers")
