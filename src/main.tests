@@ -416,6 +416,23 @@ test "the network is never saved over, and an old list only on request" with sce
   })
 }
 
+test "a list that has no folder, or is one, is refused at the start" with scenarios {
+  with_tool(() => {
+    write_file("site.net", taped)
+    write_file("kept/old.csv", "old\n")
+    options = each("", "--replace")
+    for list in ["lists/out.csv", "lists/", "site.net/out.csv"] {
+      expect run_command("site.net {list} {options}", input: "q\n")
+        == cannot_start("the folder for {list} is missing, or isn't a folder")
+    }
+
+    expect run_command("site.net kept {options}", input: "q\n")
+      == cannot_start("kept is a folder, and the list needs a file's name")
+    expect read_file("kept/old.csv") == "old\n"
+    expect run_command("site.net kept/new.csv {options}", input: "s\n").exit_code == 0
+  })
+}
+
 test "of two reviews that save to one name, the later keeps its work on screen" with scenarios {
   with_tool(() => {
     slow = start_command("bridge.net out.csv")
