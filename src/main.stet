@@ -90,6 +90,11 @@ fn main() -> u8 {
     any choose_destination(_) returned chosen { identical(chosen, destination) }
   }
 
+  // A review that's refused at the start changes no file, and doesn't even make one to try the
+  // name.
+  claim never uses files except [files.read, session.run]
+  claim if result == 2 { session.run never called }
+
   options = cli.read<Options>("blunder-review") catch e { return cli.report(e) }
   survey = read_network(options.network) catch e { return report_error(2, e.message) }
   destination = choose_destination(options) catch e { return report_error(2, e.message) }
