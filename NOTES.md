@@ -14,8 +14,6 @@
 - **Should `--replace` save through a link?** It does, so another program that makes the list's name
   a link to the network, at the instant of the save, can destroy the network. Replacing the link
   itself would stop that, but the file that an intended link leads to would then stay as it was.
-- **Should a list in a missing folder be refused at the start?** It's found only at the save, and
-  the engineer can then make the folder and save again.
 
 ## Rules that must always hold
 
@@ -31,6 +29,7 @@
 8. A warning never changes which observation is proposed, or what my yes rejects.
 9. Any other observation whose normalized residual is at least as large as the proposal's, ignoring
    sign, is named beside it.
+10. A review that's refused at the start changes no file.
 
 ## Other rules
 
@@ -54,6 +53,8 @@
   rejections are printed as the list.
 - A saved row has the numbers from when its observation was proposed. Its reason is the test's
   finding, and then the engineer's words if there are any. A declined observation isn't listed.
+- If the list's name is a link, its folder is that of the file it leads to. A name that ends in `/`
+  is a folder's, and is refused. A folder that can't be written to is found only at the save.
 - A save fails if the list's name has come to mean the network file since the review began.
 - If a save fails, the list is printed and the review goes on. If the pager fails, the report is
   printed.

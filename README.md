@@ -30,7 +30,8 @@ Answers can be piped in too, one on each line:
 
 `--critical N` sets the critical value (3.29), `--floor N` the redundancy floor (0.01), and
 `--replace` allows saving over an existing list. The pager is `$PAGER`, or else `less`. The exit code
-is 0 after `s` or `q`, 1 if the input ends before either, and 2 if the review can't begin.
+is 0 after `s` or `q`, 1 if the input ends before either, and 2 if the review can't begin. It
+can't if the list's folder is missing or isn't a folder, or if the list's own name is a folder.
 
 ## The network file
 
@@ -100,7 +101,7 @@ it off, and the remedy is to correct the file and start again.
   that's out of the adjustment and no other, with its line and the reason that you gave for it.
   The row's other cells, and the CSV's quoting, are only tested.
 - Apart from what your pager does, saving the list is the only way that a file is changed. It replaces
-  a file only with `--replace`.
+  a file only with `--replace`. A review that's refused at the start, with exit code 2, only reads.
 
 **Checked as it runs,** and it's proved that these checks can't be skipped:
 - At every adjustment, the redundancy numbers sum to the degrees of freedom, within 0.0005, and the
@@ -110,7 +111,7 @@ it off, and the remedy is to correct the file and start again.
   link, and if so it doesn't save. Another program could still swap the two during the save itself.
 
 **Only tested:** reading the file and your answers; the least-squares arithmetic; that a sound network,
-step or save is accepted, and an undetermined network refused; that a network file which is renamed
+step or save is accepted, and an undetermined network or a missing folder refused; that a network file which is renamed
 during the review isn't saved over; and the rest of what the report and the prompts say, including the
 critical value that they print. Whole reviews are compared with a plain model, which rubs each
 rejected line out of the file and adjusts afresh.

@@ -1,7 +1,9 @@
 // The command: its arguments, its files and its exit codes.
 import cli
+import file_details
 import io
 import system
+import unix { FileInfo }
 import user
 import ./dialog
 import ./network { Network }
@@ -33,6 +35,36 @@ fn read_network(file: cli.File) -> Network {
   network_file.parse(text) catch e { fail CannotStart { message: "line {e.line}: {e.message}" } }
 }
 
+fn check_folder(list: cli.File) {
+  path = list.path()
+
+  // A path that ends in . or .. has no name, and can only be a folder.
+  if path.name() is none or io.stat(path)?.kind is some(:folder) {
+    fail CannotStart { message: "{list} is a folder, and the list needs a file's name" }
+  }
+
+  if not has_folder(path) {
+    fail CannotStart { message: "the folder for {list} is missing, or isn't a folder" }
+  }
+}
+
+// Says whether there's a folder to hold a file at this path.
+fn has_folder(path: Path) -> Bool {
+  if io.stat(path) is not none { return true }
+
+  // A save goes where a link leads. One into a missing folder can't be followed, and is denied.
+  var target = copy path
+  if io.exists(path) {
+    target = file_details.resolve_link(path) catch io.Error { reason: :denied | :not_folder, .. } {
+      return false
+    }
+  }
+
+  // The limits in package.stet list the file and not its folder, so `io.stat` can't look at that.
+  not target.display().ends_with("/")
+    and FileInfo.open_parent(target, :read) is not :failed(:missing | :not_folder)
+}
+
 // A name that can't be used is best refused before the engineer has done any work.
 fn choose_destination(options: Options) -> Destination {
   claim if succeeds {
@@ -42,6 +74,7 @@ fn choose_destination(options: Options) -> Destination {
   }
 
   {
+    check_folder(options.rejections)
     path = options.network.path()
     destination = Destination {
       path: options.rejections.path(),

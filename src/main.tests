@@ -367,7 +367,14 @@ test "commands can be typed in full, and a reason is saved as it was typed" with
 
 test "a list that's printed in place of a save can't command the terminal" with scenarios {
   with_tool(() => {
-    printed = run_command("bridge.net missing/out.csv", input: "y\n\u{1b}[2Jwind\ns\n").stdout
+    review = start_command("bridge.net out.csv")
+    review.type_text("y\n\u{1b}[2Jwind\n")
+    expect becomes_true(1s, () => review.stdout().contains("Step 2"))
+    write_file("out.csv", "taken")
+
+    review.type_text("s\n")
+    expect becomes_true(1s, () => review.stderr().contains("That list wasn't saved"))
+    printed = review.stdout()
     expect printed.contains("[2Jwind") and not printed.contains("\u{1b}")
   })
 }

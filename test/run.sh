@@ -52,8 +52,16 @@ save_after() {
 }
 
 save_after 'ln -s site.net linked.csv' linked.csv
-save_after 'mkdir new' new/../site.net
+mkdir new
+save_after 'rmdir new; ln -s . new' new/site.net
 save_after 'mv site.net moved.csv' moved.csv
+
+# A folder that goes missing during the review fails the save, and the list is printed.
+mkdir lists
+: > out
+answer_around 'rmdir lists' | expect_exit 1 "$PROGRAM" bridge.net lists/out.csv
+expect_text err "That list wasn't saved"
+expect_text out 'above 3.29: wrong prism'
 
 # An editor puts a new file in the network's place. Many disks give the old one's number to the next
 # file that's made, but that doesn't make it the network.
