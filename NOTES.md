@@ -2,18 +2,7 @@
 
 ## Open questions about the spec
 
-- **What follows a declined proposal?** Testing stops there, and the engineer can go back or save.
-  Offering the runner-up would break the rule that the proposal is the largest, and the runner-up is
-  often a good reading that the declined one has dragged along.
-- **Which test, and which numbers?** The spec names none. The normalized residual is Baarda's, which
-  trusts the standard deviations in the file. The critical value is 3.29 and the floor is 0.01 unless
-  the engineer sets them. The floor can't go below 0.001, or "nearly zero" would mean nothing.
-- **What is "a section"?** The first line of the spec uses the word once. It's read as an observation.
-- **Is "unsolvable" only a matter of counting?** A step is also refused if the observations that
-  remain are numerous enough but can't be adjusted.
-- **Should `--replace` save through a link?** It does, so another program that makes the list's name
-  a link to the network, at the instant of the save, can destroy the network. Replacing the link
-  itself would stop that, but the file that an intended link leads to would then stay as it was.
+None.
 
 ## Rules that must always hold
 
@@ -33,6 +22,12 @@
 
 ## Other rules
 
+- The spec's "section" is an observation.
+- The normalized residual is Baarda's, which trusts the standard deviations in the file. The floor
+  can't go below 0.001, or "nearly zero" would mean nothing.
+- After a declined proposal, the engineer can go back or save. The runner-up isn't offered, since
+  it's often a good reading that the declined one has dragged along.
+- A step is also refused if the observations that remain are numerous enough but can't be adjusted.
 - Fixed points are held exactly, so an error in one shows up as bad observations.
 - Among outliers that the test can't tell apart, rounding decides which is proposed, or the file's
   order if they're exactly equal.
@@ -42,9 +37,6 @@
   at its limit isn't over it, and of two that are equally far, the first in the file is taken.
 - Every adjustment starts from the file's approximate coordinates. If it doesn't converge, the
   message names the observation that fits those coordinates worst.
-- An adjustment has converged when its last step changes the readings by at most 0.01 standard
-  deviations, and its residuals are as near to those of its coordinates. Beside a gross blunder, the
-  limit is about a ten-thousandth of that blunder.
 - After a refused step, the same observation is still the proposal.
 - Quitting with rejections asks for confirmation. Ctrl-C at the choices means quit, and at the
   question about a reason it cancels that rejection. Between questions it does nothing, so it takes

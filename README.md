@@ -74,6 +74,15 @@ that value. The one that's off by the largest multiple of its limit is named, if
 and isn't the proposal. This is a hint, and isn't always right. Rough approximate coordinates can set
 it off, and the remedy is to correct the file and start again.
 
+## Limits
+
+- `--replace` saves through a link, to the file that it leads to. So another program that makes the
+  list's name a link to the network, at the instant of the save, can destroy the network.
+- An adjustment has converged when its last step changes the readings by at most 0.01 standard
+  deviations, and its residuals are as near to those of its coordinates. Beside a gross blunder, the
+  limit is about a ten-thousandth of that blunder. So beside one of about 3 km or more, a point that
+  can't be solved may still be given coordinates in the report.
+
 ## How far to trust it
 
 **Proved,** taking the adjustment's numbers as they come:
@@ -114,4 +123,4 @@ it off, and the remedy is to correct the file and start again.
 step or save is accepted, and an undetermined network or a missing folder refused; that a network file which is renamed
 during the review isn't saved over; and the rest of what the report and the prompts say, including the
 critical value that they print. Whole reviews are compared with a plain model, which rubs each
-rejected line out of the file and adjusts afresh.
+rejected line out of the file and adjusts afresh. The warnings are compared with another.
