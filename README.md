@@ -120,7 +120,7 @@ it off, and the remedy is to correct the file and start again.
   link, and if so it doesn't save. Another program could still swap the two during the save itself.
 
 **Only tested:** reading the file and your answers; the least-squares arithmetic; that a sound network,
-step or save is accepted, and an undetermined network or a missing folder refused; that a network file which is renamed
-during the review isn't saved over; and the rest of what the report and the prompts say, including the
-critical value that they print. Whole reviews are compared with a plain model, which rubs each
-rejected line out of the file and adjusts afresh. The warnings are compared with another.
+step or save is accepted, and an undetermined network or a missing folder refused; that a network file
+which is renamed during the review isn't saved over; and the rest of what the report and the prompts
+say, including the critical value that they print. Whole reviews are compared with a plain model, which
+rubs each rejected line out of the file and adjusts afresh. The warnings are compared with another.

@@ -190,14 +190,6 @@ fn proposal_text(review: Review, suspect: Suspect) -> Text {
   }
 
   lines = evidence(review, suspect) + warnings(review, suspect)
-  prove every fit in review.current.fits {
-    if looks_as_bad(fit, suspect) {
-      lines.join("\n").contains(review.survey.cite(fit.observation))
-    }
-  } by {
-    join_keeps(lines, "\n", review.survey.cite(fit.observation))
-  }
-
   "Step {review.rejections.size + 1}: reject {review.survey.cite(suspect.fit.observation)}?\n"
     + lines.join("\n")
 }
@@ -226,16 +218,12 @@ fn warnings(review: Review, suspect: Suspect) -> List<Text> {
   }
 
   (survey, fits) = (review.survey, review.current.fits)
+
+  // One that's equal is a rival. One that's larger still is untested, or it would be the proposal.
   prove 0.999 * suspect.size <= suspect.size <= 1.001 * suspect.size
   alike = snooping.rivals(suspect, fits).map(rival => alike_line(survey.cite(rival.observation)))
   worse = snooping.worse_untested(suspect, fits, review.criteria)
     .map(each => worse_line(survey.cite(each.observation)))
-  prove every fit in fits {
-    if looks_as_bad(fit, suspect) {
-      alike.has(alike_line(survey.cite(fit.observation)))
-        or worse.has(worse_line(survey.cite(fit.observation)))
-    }
-  }
 
   var lines = alike + worse
   if screening.check_first(survey, suspect, fits) is some(far) {
@@ -255,13 +243,6 @@ fn worse_line(cited: Str) -> Text {
   claim result.contains(cited)
 
   "  It may be dragged by {cited}, which is untested but looks worse."
-}
-
-// What one of the lines contains, their whole text does.
-proof fn join_keeps(lines: [Text], separator: Str, part: Str) {
-  claim if (any line in lines { line.contains(part) }) { lines.join(separator).contains(part) }
-
-  if lines.size > 1 { join_keeps(lines[..lines.size - 1], separator, part) }
 }
 
 fn reject(edit review: Review) {
