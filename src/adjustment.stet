@@ -47,6 +47,8 @@ pub fn adjust(survey: Network, left_out: [Size]) -> Adjustment {
     result.fits.map(fit => fit.observation) == remaining(survey, left_out)
   }
 
+  claim if succeeds { holds_fixed_points(result, survey) }
+
   claim (remaining(survey, left_out).size < survey.unknowns())
     == fails Unsolvable.too_few_observations(_, _)
 
@@ -69,7 +71,18 @@ pub fn adjust(survey: Network, left_out: [Size]) -> Adjustment {
     fail Unsolvable.ill_conditioned
   }
 
-  Adjustment { left_out: copy left_out, fits, unknowns, positions: solution.positions }
+  // The solver works from a local origin, so even a point that it holds comes back rounded.
+  positions = List.filled_by(survey.points.size, i => {
+    if survey.points[i].is_fixed { survey.points[i].position } else { solution.positions[i] }
+  })
+
+  Adjustment { left_out: copy left_out, fits, unknowns, positions }
+}
+
+pub spec fn holds_fixed_points(adjusted: Adjustment, survey: Network) -> Bool {
+  adjusted.positions.size == survey.points.size and every i, point in survey.points {
+    if point.is_fixed { identical(adjusted.positions[i], point.position) }
+  }
 }
 
 // Returns the indexes of the observations that aren't left out, in the file's order.

@@ -132,3 +132,9 @@ test "a network is refused once rounding spoils the sum of its redundancy number
   expect refusal(weak_intersections(300))
     == "the network is too weak for its redundancy numbers to be computed"
 }
+
+test "a fixed point keeps the file's coordinates, to the last bit" {
+  // The solver works from the first point, and this one doesn't survive the trip there and back.
+  survey = network_of("fixed A 500000.1 6000000.1\nfixed B 0.00005 100.00015\n")
+  expect adjust(survey, []).positions == survey.points.map(point => point.position)
+}
