@@ -70,9 +70,12 @@ pub fn Matrix.factor(self, scales: [F64]) -> Factor {
 // that each row would have had if it came last, which is one over the inverse's diagonal.
 pub fn Factor.check_rank(self) {
   inverse = @partial_inverse()
-  for i, scale in @scales {
-    if not (1.0 / inverse.at(i, i) > smallest_pivot * scale) { fail Singular { row: i } }
-  }
+  for i in 0..@rows.size { @check_row(i, inverse.at(i, i)) }
+}
+
+// The same test for one row, given its entry on the inverse's diagonal.
+pub fn Factor.check_row(self, row: Size, diagonal: F64) {
+  if not (1.0 / diagonal > smallest_pivot * @scales[row]) { fail Singular { row } }
 }
 
 // Returns the x for which the matrix times x is `right_side`.

@@ -5,6 +5,8 @@ import ./geometry
 import ./network { Network, Observation, Position }
 import ./ordering
 
+part shifts
+
 // A gross blunder can slow the iteration from a handful of rounds to hundreds.
 const max_iterations = 500
 const max_halvings = 30
@@ -26,14 +28,20 @@ type Equation { terms: List<Term>, misclosure: F64 }
 // The residual is adjusted minus measured, in metres or radians.
 pub data Outcome { residual: F64, redundancy: F64 }
 
-// There's an outcome for each observation that was used, in the same order.
-pub data Solution { positions: List<Position>, outcomes: List<Outcome> }
+// How many metres a fixed point would move if it alone were a new point. The score is the square
+// root of what the sum of (residual / sigma)² would fall by.
+pub data Shift { east: F64, north: F64, score: F64 }
+
+// There's an outcome for each observation that was used, and a shift for each point that was tried,
+// in the same order. A shift is none if the observations wouldn't determine the network.
+pub data Solution { positions: List<Position>, outcomes: List<Outcome>, shifts: List<Shift?> }
 
 pub type SolveError = undetermined(point: Size) | no_convergence
 
 // `used` has indexes into the network's observations. The iteration always starts from the file's
-// coordinates, so a blunder that has been left out has no hold on the answer.
-pub fn solve(survey: Network, used: [Size]) -> Solution {
+// coordinates, so a blunder that has been left out has no hold on the answer. `tried` has the
+// fixed points whose shifts are wanted.
+pub fn solve(survey: Network, used: [Size], tried: [Size] = []) -> Solution {
   // Nothing is reported unless the last step, and the error in taking it, were both small. The
   // limit is written out, so that a change to the constants can't loosen it.
   claim before outcomes(_, _, _, _) {
@@ -75,9 +83,12 @@ pub fn solve(survey: Network, used: [Size]) -> Solution {
       fail SolveError.no_convergence
     }
 
+    cofactors = factor.partial_inverse()
+    ties = ties_by_point(tried, observations, positions)
     return Solution {
       positions: adjusted.map(position => position.moved(origin.east, origin.north)),
-      outcomes: outcomes(observations, equations, step, factor.partial_inverse()),
+      outcomes: outcomes(observations, equations, step, cofactors),
+      shifts: tried.map(point => estimate_shift(ties[point], equations, step, factor, cofactors)),
     }
   }
 

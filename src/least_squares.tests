@@ -1,4 +1,4 @@
-import ./samples { bridge_text, network_of, random_network, true_value }
+import ./samples { bridge_text, network_of, random_control, random_network, true_value }
 
 fn solve_all(survey: Network) -> Solution {
   solve(survey, List<Size>.filled_by(survey.observations.size, i => i))
@@ -162,4 +162,100 @@ test "a small step that takes an angle's misclosure past half a turn has no erro
   step = [-0.002, 0.0]
   landing = unknowns.moved(positions, step, 1.0)
   expect step_error(step, equations, survey.observations, landing) < 0.01
+}
+
+fn shifts_of(survey: Network, tried: [Size]) -> List<Shift?> {
+  solve(survey, List<Size>.filled_by(survey.observations.size, i => i), tried).shifts
+}
+
+// The plain model of a linear estimate: one step from the given positions, by a full matrix and
+// numerical slopes. It's none if that matrix is singular.
+fn model_shift(survey: Network, positions: [Position], point: Size) -> Shift? {
+  var moving =
+    List<Size>.filled_by(positions.size, i => i).filter(i => not survey.points[i].is_fixed)
+  moving.insert(0, point)
+  size = 2 * moving.size
+
+  var normal = Matrix.new(List<Size>.filled(size, 0)), sums = List.filled(size, 0.0)
+  for each in survey.observations {
+    misclosure = (each.value - true_value(each.measurement, positions)) / each.sigma
+    row = List.filled_by(size, i => numerical_slope(each, positions, moving[i / 2], i % 2))
+    for i in 0..size {
+      sums[i] += row[i] * misclosure
+      for j in 0..=i { normal.add(i, j, row[i] * row[j]) }
+    }
+  }
+
+  scales = List.filled_by(size, i => normal.at(i, i) + normal.at(i ^ 1, i ^ 1))
+  factor = normal.factor(scales) catch _ { return none }
+  factor.check_rank() catch _ { return none }
+  step = factor.solve(sums)
+  Shift { east: step[0], north: step[1], score: math.dot(step, sums).sqrt() }
+}
+
+fn numerical_slope(each: Observation, positions: [Position], point: Size, axis: Int) -> F64 {
+  nudge = 1.0 / 256.0
+  values = [nudge, -nudge].map(metres => {
+    var nudged = copy positions
+    nudged[point] = positions[point].moved(F64(1 - axis) * metres, F64(axis) * metres)
+    true_value(each.measurement, nudged)
+  })
+
+  (values[0] - values[1]) / (2.0 * nudge * each.sigma)
+}
+
+test "each fixed point's shift and score agree with a plain model" (seed: u64) {
+  survey = random_control(seed)
+  fixed = List<Size>.filled_by(survey.points.size, i => i).filter(i => survey.points[i].is_fixed)
+  adjusted = solve_all(survey).positions
+  for k, estimate in shifts_of(survey, fixed) {
+    model = model_shift(survey, adjusted, fixed[k])
+    expect (estimate is none) == (model is none)
+    (some(shift), some(expected)) = (estimate, model) else continue
+
+    error = (shift.east - expected.east).hypot(shift.north - expected.north)
+    expect error < 1e-5 + 1e-3 * expected.east.hypot(expected.north)
+    expect shift.score.is_near(expected.score, 1e-3 * (1.0 + expected.score))
+  }
+}
+
+test "a fixed point that two distances pull on moves by their misclosures" {
+  survey = network_of("""
+    fixed A 0 100
+    fixed B 100 0
+    fixed C 100 100
+    distance A C 100.009 3
+    distance B C 99.992 2
+    """)
+
+  [none, none, some(shift)] = shifts_of(survey, [0, 1, 2]) else panic("only C has two readings")
+  expect shift.east.is_near(0.009, 1e-9) and shift.north.is_near(-0.008, 1e-9)
+  expect shift.score.is_near(5.0, 1e-9)
+}
+
+test "a fixed point has no shift if it could slide, or the network could swing" {
+  in_line = "fixed A 0 0\nfixed B 30 40\nfixed C 90 120\ndistance A C 150 3\ndistance B C 100 3"
+  expect shifts_of(network_of(in_line), [2]) == [none]
+
+  // No reading reaches the third fixed point, so the other two are both needed.
+  expect shifts_of(network_of("{bridge_text()}fixed Far 0 0"), [0, 1, 6]) == [none, none, none]
+}
+
+test "a fixed point has no shift if it would stay put, but leave a far point too weak" {
+  // C is a metre from A, and all that would turn the kilometre to P is a poor angle from B.
+  survey = network_of("""
+    fixed A 0 0
+    fixed B 1000 0
+    fixed C 0 1
+    point P 0 -1000
+    distance A C 1 1
+    distance A P 1000 0.01
+    angle A C P 180-00-00 2
+    angle A B C 270-00-00 10000
+    """)
+
+  var loosened = copy survey
+  loosened.points[2].is_fixed = false
+  expect solve_all(loosened) fails :undetermined(3)
+  expect shifts_of(survey, [2]) == [none]
 }

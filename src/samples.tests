@@ -1,6 +1,7 @@
 // Networks for the other modules' tests.
 import math { tau }
 import random
+import ./adjustment
 import ./network { Measurement, Network, Observation, Point, Position }
 import ./network_file
 
@@ -52,6 +53,20 @@ pub fn random_network(seed: u64) -> Network {
   }
 
   Network { points, observations }
+}
+
+// Returns such a network with more of its points fixed, each a few centimetres from where it fits.
+pub fn random_control(seed: u64) -> Network {
+  var survey = random_network(seed), rng = random.new(~seed)
+  fitted = adjustment.adjust(survey, []) catch _ { panic("a random network is sound") }
+  sure = 2 + rng.below(survey.points.size - 2)
+  for i in 2..survey.points.size {
+    if i != sure and rng.below(2) == 0 { continue }
+    survey.points[i].is_fixed = true
+    survey.points[i].position = fitted.positions[i].moved(0.02 * rng.normal(), 0.02 * rng.normal())
+  }
+
+  survey
 }
 
 // This shares no formula with the geometry module.
