@@ -2,7 +2,7 @@
 // so every adjustment that the engineer sees keeps the claims on its type.
 import math
 import ./geometry
-import ./least_squares { Outcome }
+import ./least_squares { Outcome, Shift }
 import ./network { Network, Position }
 
 // Redundancy numbers are shown to three places, so this much is lost in rounding.
@@ -16,11 +16,16 @@ pub data Fit {
   normalized: F64?,  // It's none where there's no redundancy to divide by.
 }
 
+// What if this fixed point alone were a new one? There's no shift if the observations wouldn't then
+// determine the network.
+pub data Trial { point: Size, shift: Shift? }
+
 pub type Adjustment {
   pub readonly left_out: List<Size>,
   pub readonly fits: List<Fit>,
   pub readonly unknowns: Size,
   pub readonly positions: List<Position>,
+  pub readonly trials: List<Trial>,  // One for each fixed point, if there are three or more.
 }
   claim @fits.size >= @unknowns
   // The limit is written out, so that a change to `rounding` can't loosen it.
@@ -57,7 +62,11 @@ pub fn adjust(survey: Network, left_out: [Size]) -> Adjustment {
   if used.size < unknowns { fail Unsolvable.too_few_observations(used.size, unknowns) }
   check_geometry(survey, used)
 
-  solution = least_squares.solve(survey, used) catch e {
+  // Two points have to stay fixed, so neither of the last two can be tried as a new one.
+  fixed = survey.fixed_points()
+  tried = if fixed.size >= 3 { fixed } else { List<Size>() }
+
+  solution = least_squares.solve(survey, used, tried) catch e {
     fail match e {
       :undetermined(point) => Unsolvable.undetermined(point)
       :no_convergence => Unsolvable.no_convergence(worst_misclosure(survey, used))
@@ -76,7 +85,8 @@ pub fn adjust(survey: Network, left_out: [Size]) -> Adjustment {
     if survey.points[i].is_fixed { survey.points[i].position } else { solution.positions[i] }
   })
 
-  Adjustment { left_out: copy left_out, fits, unknowns, positions }
+  trials = List.filled_by(tried.size, k => Trial { point: tried[k], shift: solution.shifts[k] })
+  Adjustment { left_out: copy left_out, fits, unknowns, positions, trials }
 }
 
 pub spec fn holds_fixed_points(adjusted: Adjustment, survey: Network) -> Bool {

@@ -138,3 +138,15 @@ test "a fixed point keeps the file's coordinates, to the last bit" {
   survey = network_of("fixed A 500000.1 6000000.1\nfixed B 0.00005 100.00015\n")
   expect adjust(survey, []).positions == survey.points.map(point => point.position)
 }
+
+test "the fixed points are tried in the file's order, if there are three or more" {
+  expect adjust(bridge(), []).trials.is_empty()
+  survey = network_of("{fixed}{intersection}fixed C 50 -50\n")
+  expect adjust(survey, []).trials.map(trial => trial.point) == [0, 1, 3]
+}
+
+test "a fixed point's trial doesn't count a reading that's left out" {
+  survey = network_of("{fixed}fixed C 0 100\ndistance A C 100 3\ndistance B C 141.42 3")
+  expect adjust(survey, []).trials[2].shift is not none
+  expect adjust(survey, [1]).trials[2].shift is none
+}

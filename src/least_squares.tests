@@ -206,7 +206,7 @@ fn numerical_slope(each: Observation, positions: [Position], point: Size, axis: 
 
 test "each fixed point's shift and score agree with a plain model" (seed: u64) {
   survey = random_control(seed)
-  fixed = List<Size>.filled_by(survey.points.size, i => i).filter(i => survey.points[i].is_fixed)
+  fixed = survey.fixed_points()
   adjusted = solve_all(survey).positions
   for k, estimate in shifts_of(survey, fixed) {
     model = model_shift(survey, adjusted, fixed[k])

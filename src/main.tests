@@ -237,6 +237,8 @@ test "an angle that's 180° out is named, and yes still rejects the proposal" wi
   })
 }
 
+fn may_be_wrong(name: Str) -> Text { "  Fixed point {name} may be wrong. Type f to see its test." }
+
 test "a distance that's booked in feet is named whenever the proposal shows" with scenarios {
   network = """
     fixed A 1000 1000
@@ -257,16 +259,25 @@ test "a distance that's booked in feet is named whenever the proposal shows" wit
   shown: List<Text> = [
     "Step 1: reject line 12 (distance C D)?",
     "  Check line 13 (distance D E) first: it's far from the file's coordinates.",
+    may_be_wrong("B"),
+    may_be_wrong("E"),
   ]
 
-  with_tool(() => expect warnings_for(network, each("n\nb\nq\n", "r\nq\n")) == shown + shown)
+  with_tool(() => {
+    expect warnings_for(network, "r\nq\n") == shown + shown
+    expect warnings_for(network, "n\nb\nq\n") == shown + shown[2..] + shown
+  })
 }
 
 test "a gross blunder isn't named when it's the proposal, or once it's rejected" with scenarios {
   network = traverse.replace("206-33", "207-33").replace("216-52", "246-52")
   with_tool(
-    () => expect warnings_for(network, "y\nbooking slip\ns\n")
-      == ["Step 1: reject line 8 (angle C B D)?", "Step 2: reject line 7 (angle B A C)?"]
+    () => expect warnings_for(network, "y\nbooking slip\ns\n") == [
+      "Step 1: reject line 8 (angle C B D)?",
+      "Step 2: reject line 7 (angle B A C)?",
+      may_be_wrong("B"),
+      may_be_wrong("E"),
+    ]
   )
 }
 

@@ -47,6 +47,16 @@ pub fn Measurement.points(self) -> List<Size> {
   }
 }
 
+// Returns the indexes of the fixed points, in the file's order.
+pub fn Network.fixed_points(self) -> List<Size> {
+  claim every i, point in @points { result.has(i) == point.is_fixed }
+  claim every index in result { index < @points.size }
+  claim every k in 1..result.size { result[k - 1] < result[k] }
+  claim result.size == @points.count(point => point.is_fixed)
+
+  List<Size>.filled_by(@points.size, i => i).filter(i => @points[i].is_fixed)
+}
+
 // Each point that isn't fixed has two unknown coordinates.
 pub fn Network.unknowns(self) -> Size {
   claim result == @points.sum(point => if point.is_fixed { 0 } else { 2 })

@@ -2,6 +2,7 @@
 import io
 import printf
 import ./adjustment { Fit }
+import ./control
 import ./dialog
 import ./rejection_list { Destination }
 import ./report { decimal }
@@ -98,12 +99,12 @@ fn available_commands(review: Review) -> List<Command> {
 // Says where the review stands, and asks what to do. Returns none if the input has ended.
 fn ask_command(review: Review) -> Command? {
   claim before read_command(_) {
-    last Console.print(text) returned _ and text == "\n{status(review)}"
+    last Console.print(text) returned _ and text == "\n{status(review)}{point_warnings(review)}"
   }
 
   claim if succeeds { last read_command returned command and command == result }
 
-  Console.print("\n{status(review)}")
+  Console.print("\n{status(review)}{point_warnings(review)}")
   read_command(available_commands(review))
 }
 
@@ -243,6 +244,17 @@ fn worse_line(cited: Str) -> Text {
   claim result.contains(cited)
 
   "  It may be dragged by {cited}, which is untested but looks worse."
+}
+
+// Returns a line for each suspect fixed point. Each begins with a line break, to follow the status.
+fn point_warnings(review: Review) -> Text {
+  control.suspects(review.current.trials, review.current.fits, review.criteria)
+    .map(point => point_line(review.survey.points[point].name))
+    .join("")
+}
+
+fn point_line(name: Str) -> Text {
+  "\n  Fixed point {name} may be wrong. Type f to see its test."
 }
 
 fn reject(edit review: Review) {
