@@ -1,9 +1,10 @@
-// An adjustment of a network, some of whose observations may be left out. Only `adjust` makes one,
-// so every adjustment that the engineer sees keeps the claims on its type.
+// An adjustment of a network, some of whose observations may be left out, and some of whose fixed
+// points may be set free. Only `adjust` makes one, so every adjustment that the engineer sees keeps
+// the claims on its type.
 import math
 import ./geometry
 import ./least_squares { Outcome, Shift }
-import ./network { Network, Position }
+import ./network { Network, Position, is_held }
 
 // Redundancy numbers are shown to three places, so this much is lost in rounding.
 pub const rounding = 0.0005
@@ -22,10 +23,11 @@ pub data Trial { point: Size, shift: Shift? }
 
 pub type Adjustment {
   pub readonly left_out: List<Size>,
+  pub readonly freed: List<Size>,  // Indexes into the network's points.
   pub readonly fits: List<Fit>,
   pub readonly unknowns: Size,
   pub readonly positions: List<Position>,
-  pub readonly trials: List<Trial>,  // One for each fixed point, if there are three or more.
+  pub readonly trials: List<Trial>,  // One for each point that's still fixed, if three or more are.
 }
   claim @fits.size >= @unknowns
   // The limit is written out, so that a change to `rounding` can't loosen it.
@@ -43,9 +45,11 @@ pub type Unsolvable =
   | no_convergence(worst_observation: Size)
   | ill_conditioned
 
-pub fn adjust(survey: Network, left_out: [Size]) -> Adjustment {
+pub fn adjust(survey: Network, left_out: [Size], freed: [Size] = []) -> Adjustment {
   claim if succeeds {
-    result.left_out == left_out and result.unknowns == survey.unknowns()
+    result.left_out == left_out
+      and result.freed == freed
+      and result.unknowns == survey.unknowns(freed)
   }
 
   claim if succeeds {
@@ -54,19 +58,22 @@ pub fn adjust(survey: Network, left_out: [Size]) -> Adjustment {
 
   claim if succeeds { holds_fixed_points(result, survey) }
 
-  claim (remaining(survey, left_out).size < survey.unknowns())
+  claim (remaining(survey, left_out).size < survey.unknowns(freed))
     == fails Unsolvable.too_few_observations(_, _)
 
   used = remaining(survey, left_out)
-  unknowns = survey.unknowns()
+  unknowns = survey.unknowns(freed)
   if used.size < unknowns { fail Unsolvable.too_few_observations(used.size, unknowns) }
-  check_geometry(survey, used)
+
+  // Angles and distances can't orient a network, so it would turn about a single fixed point.
+  fixed = survey.fixed_points(freed)
+  if fixed.size < 2 { fail Unsolvable.too_few_fixed_points }
+  check_lengths(survey, used)
 
   // Two points have to stay fixed, so neither of the last two can be tried as a new one.
-  fixed = survey.fixed_points()
   tried = if fixed.size >= 3 { fixed } else { List<Size>() }
 
-  solution = least_squares.solve(survey, used, tried) catch e {
+  solution = least_squares.solve(survey.with_new_points(freed), used, tried) catch e {
     fail match e {
       :undetermined(point) => Unsolvable.undetermined(point)
       :no_convergence => Unsolvable.no_convergence(worst_misclosure(survey, used))
@@ -82,17 +89,28 @@ pub fn adjust(survey: Network, left_out: [Size]) -> Adjustment {
 
   // The solver works from a local origin, so even a point that it holds comes back rounded.
   positions = List.filled_by(survey.points.size, i => {
-    if survey.points[i].is_fixed { survey.points[i].position } else { solution.positions[i] }
+    point = survey.points[i]
+    if point.is_fixed and not freed.has(i) { point.position } else { solution.positions[i] }
   })
 
   trials = List.filled_by(tried.size, k => Trial { point: tried[k], shift: solution.shifts[k] })
-  Adjustment { left_out: copy left_out, fits, unknowns, positions, trials }
+  Adjustment { left_out: copy left_out, freed: copy freed, fits, unknowns, positions, trials }
 }
 
+// At least two points are still fixed, and each has the file's coordinates. All of them are tried,
+// unless there are just two.
 pub spec fn holds_fixed_points(adjusted: Adjustment, survey: Network) -> Bool {
-  adjusted.positions.size == survey.points.size and every i, point in survey.points {
-    if point.is_fixed { identical(adjusted.positions[i], point.position) }
-  }
+  fixed = survey.fixed_points(adjusted.freed)
+  fixed.size >= 2
+    and (if fixed.size == 2 {
+      adjusted.trials.size == 0
+    } else {
+      adjusted.trials.map(trial => trial.point) == fixed
+    })
+    and adjusted.positions.size == survey.points.size
+    and every i, point in survey.points {
+      if is_held(survey, adjusted.freed, i) { identical(adjusted.positions[i], point.position) }
+    }
 }
 
 // Returns the indexes of the observations that aren't left out, in the file's order.
@@ -136,11 +154,8 @@ fn new_fit(survey: Network, observation: Size, outcome: Outcome) -> Fit {
   Fit { observation, residual: outcome.residual, redundancy: outcome.redundancy, normalized }
 }
 
-// Finds the faults that can be named more exactly than the solver could.
-fn check_geometry(survey: Network, used: [Size]) {
-  // Angles and distances can't orient a network, so it would turn about a single fixed point.
-  if survey.points.count(point => point.is_fixed) < 2 { fail Unsolvable.too_few_fixed_points }
-
+// Finds a fault that can be named more exactly than the solver could.
+fn check_lengths(survey: Network, used: [Size]) {
   for index in used {
     ends = survey.observations[index].measurement.points().map(i => survey.points[i].position)
     if ends[1..].has(ends[0]) { fail Unsolvable.no_length(index) }

@@ -150,3 +150,10 @@ test "a fixed point's trial doesn't count a reading that's left out" {
   expect adjust(survey, []).trials[2].shift is not none
   expect adjust(survey, [1]).trials[2].shift is none
 }
+
+test "a freed point isn't tried again, and two points have to stay fixed" {
+  survey = network_of(samples.disturbed)
+  expect adjust(survey, [], [2]).trials.map(trial => trial.point) == [0, 1, 3]
+  expect adjust(survey, [], [2, 0]).trials.is_empty()
+  expect adjust(survey, [], [2, 0, 1]) fails :too_few_fixed_points
+}

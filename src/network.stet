@@ -47,21 +47,33 @@ pub fn Measurement.points(self) -> List<Size> {
   }
 }
 
-// Returns the indexes of the fixed points, in the file's order.
-pub fn Network.fixed_points(self) -> List<Size> {
-  claim every i, point in @points { result.has(i) == point.is_fixed }
-  claim every index in result { index < @points.size }
-  claim every k in 1..result.size { result[k - 1] < result[k] }
-  claim result.size == @points.count(point => point.is_fixed)
+// Says whether a point is still fixed, once those with the indexes in `freed` have been set free.
+pub spec fn is_held(survey: Network, freed: [Size], index: Int) -> Bool {
+  0 <= index < survey.points.size and survey.points[index].is_fixed and not freed.has(index)
+}
 
-  List<Size>.filled_by(@points.size, i => i).filter(i => @points[i].is_fixed)
+// Returns the indexes of the points that are still fixed, in the file's order.
+pub fn Network.fixed_points(self, freed: [Size] = []) -> List<Size> {
+  claim every i in 0..@points.size { result.has(i) == is_held(self, freed, i) }
+  claim every index in result { is_held(self, freed, index) }
+  claim every k in 1..result.size { result[k - 1] < result[k] }
+  claim result.size == range_list(0, @points.size).count(i => is_held(self, freed, i))
+
+  List<Size>.filled_by(@points.size, i => i).filter(i => @points[i].is_fixed and not freed.has(i))
 }
 
 // Each point that isn't fixed has two unknown coordinates.
-pub fn Network.unknowns(self) -> Size {
-  claim result == @points.sum(point => if point.is_fixed { 0 } else { 2 })
+pub fn Network.unknowns(self, freed: [Size] = []) -> Size {
+  claim result == range_list(0, @points.size).sum(i => if is_held(self, freed, i) { 0 } else { 2 })
 
-  2 * @points.count(point => not point.is_fixed)
+  2 * (@points.size - @fixed_points(freed).size)
+}
+
+// Returns the network that the file would give if these were new points.
+pub fn Network.with_new_points(self, freed: [Size]) -> Network {
+  var loosened = copy self
+  for index in freed { loosened.points[index].is_fixed = false }
+  loosened
 }
 
 // Names a measurement as the file does, as in "angle A B P".

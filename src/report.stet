@@ -74,7 +74,8 @@ fn coordinate_table(survey: Network, adjusted: Adjustment) -> Text {
   for index, point in survey.points {
     position = adjusted.positions[index]
     rows.push([point.name, decimal(position.east, 4), decimal(position.north, 4)])
-    if point.is_fixed { rows[index + 1].push("fixed") }
+    if not point.is_fixed { continue }
+    rows[index + 1].push(if adjusted.freed.has(index) { "freed" } else { "fixed" })
   }
 
   unicode.format_table(rows, [:left, :right, :right])

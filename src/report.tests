@@ -44,3 +44,13 @@ test "with no degree of freedom, there's no standard deviation of unit weight" {
 test "zero has no sign" {
   expect decimal(-0.04, 1) == "0.0" and decimal(-0.06, 1) == "-0.1" and decimal(2.5, 2) == "2.50"
 }
+
+test "a freed point gets the report of a file in which it's new, and is marked" {
+  (index, name) = each((0, "A"), (2, "C"))
+  survey = samples.network_of(samples.disturbed)
+  edited = samples.network_of(samples.disturbed.replace("fixed {name}", "point {name}"))
+
+  report = render(survey, adjust(survey, [3], [index]), usual)
+  expect report.replace("  freed\n", "\n") == render(edited, adjust(edited, [3]), usual)
+  expect report.lines().filter(row => row.ends_with("freed")).map(row => copy row[..1]) == [name]
+}

@@ -88,6 +88,30 @@ fn offset(from: Position, to: Position) -> (F64, F64) {
   (to.east - from.east, to.north - from.north)
 }
 
+// Four fixed points, of which C has been moved by some 70 mm. The readings are all good.
+pub const disturbed = """
+  fixed A 1000.000 1000.000
+  fixed B 1620.500 1085.250
+  fixed C 1710.460 1560.850
+  fixed D 905.800 1480.600
+  point P 1215 1291
+  point Q 1440 1385
+  distance A P 361.748 3
+  distance B P 454.302 3
+  distance D P 363.119 3
+  distance B Q 349.880 3
+  distance C Q 322.356 3
+  distance D Q 542.867 3
+  distance P Q 243.906 3
+  distance C P 564.033 3
+  angle A D P 47-36-53.8 2
+  angle B A Q 66-48-12.2 2
+  angle C B Q 46-14-54.9 2
+  angle D C P 37-13-50.6 2
+  angle P A Q 210-42-17.2 2
+  angle Q P C 169-43-13.2 2
+  """
+
 // The distances from A and B are too short to meet, so only the one from C, on line 9, holds P.
 pub const held_by_a_blunder = """
   fixed A 0 0
