@@ -103,7 +103,7 @@ fn main() -> u8 {
     any cli.read<Options>(_, _, _, _, _) returned options {
       review.criteria.critical == options.critical
         and review.criteria.floor == options.floor
-        and review.rejections.is_empty()
+        and review.steps.is_empty()
         and any read_network(file) returned survey {
           identical(file, options.network) and identical(survey, review.survey)
         }

@@ -5,7 +5,7 @@ import math { pi }
 pub data Position { east: F64, north: F64 }
 
 // The position of a point that isn't fixed is only approximate.
-pub data Point { name: Text, position: Position, is_fixed: Bool }
+pub data Point { line: Int, name: Text, position: Position, is_fixed: Bool }
 
 // What was measured. The numbers are indexes into the network's points, and an angle is turned
 // clockwise from the backsight to the foresight.

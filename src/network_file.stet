@@ -12,7 +12,10 @@ pub fn parse(text: Str) -> Network {
   var builder = Builder { network: Network { points: [], observations: [] }, index_by_name: Map() }
 
   // Points are read first, so that they can be declared anywhere in the file.
-  for_each_record(text, (_, words) => if declares_point(words) { builder.add_point(words) })
+  for_each_record(text, (line, words) => if declares_point(words) {
+    builder.add_point(line, words)
+  })
+
   for_each_record(text, (line, words) => {
     if not declares_point(words) { builder.add_observation(line, words) }
   })
@@ -32,7 +35,7 @@ fn for_each_record(text: Str, handle: fn(Int, [Str]) fails Mistake) {
 
 fn declares_point(words: [Str]) -> Bool { words is ["fixed" | "point", ..] }
 
-fn Builder.add_point(edit self, words: [Str]) {
+fn Builder.add_point(edit self, line: Int, words: [Str]) {
   [kind, name, east, north] = words
     else fail Mistake { message: "expected: {words[0]} NAME EAST NORTH" }
 
@@ -44,7 +47,7 @@ fn Builder.add_point(edit self, words: [Str]) {
 
   position = Position { east: parse_number(east), north: parse_number(north) }
   @index_by_name[name] = @network.points.size
-  @network.points.push(Point { name, position, is_fixed: kind == "fixed" })
+  @network.points.push(Point { line, name, position, is_fixed: kind == "fixed" })
 }
 
 fn Builder.add_observation(edit self, line: Int, words: [Str]) {

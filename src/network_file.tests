@@ -9,8 +9,13 @@ fn mistake_in(line: Str) -> Text {
 
 test "points and observations are read in metres and radians" {
   parsed = parse("{points}distance A P 94.760 3\nangle A B P 90-00-00 2")
-  expect parsed.points[2]
-    == Point { name: "P", position: Position { east: 50.0, north: -80.5 }, is_fixed: false }
+  expect parsed.points[2] == Point {
+    line: 3,
+    name: "P",
+    position: Position { east: 50.0, north: -80.5 },
+    is_fixed: false,
+  }
+
   expect parsed.unknowns() == 2
 
   expect parsed.observations[0] == Observation {

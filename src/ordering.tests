@@ -2,7 +2,12 @@ import random
 import ./network { Position }
 
 fn points_where(fixed: [Bool]) -> List<Point> {
-  fixed.map(is_fixed => Point { name: "", position: Position { east: 0.0, north: 0.0 }, is_fixed })
+  fixed.map(is_fixed => Point {
+    line: 0,
+    name: "",
+    position: Position { east: 0.0, north: 0.0 },
+    is_fixed,
+  })
 }
 
 fn distances(pairs: [(Size, Size)]) -> List<Observation> {

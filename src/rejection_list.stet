@@ -1,6 +1,8 @@
-// The list of rejections that the engineer saves, as CSV.
+// The list of rejections and freed points that the engineer saves, as CSV.
 import csv
 import io
+import ./adjustment { Fit, Trial }
+import ./network { Unit }
 import ./report { decimal }
 import ./review { Review }
 
@@ -60,7 +62,7 @@ pub fn render(review: Review) -> Text {
     written == 0 or rows(review).get(written - 1) == some(copy cells)
   }
 
-  claim csv.Writer.write_row.calls.size == 1 + review.rejections.size
+  claim csv.Writer.write_row.calls.size == 1 + review.steps.size
   claim last csv.Writer.take_text returned text and text == result
 
   var writer = csv.Writer.for_people(',', line_ending: :lf)
@@ -73,25 +75,31 @@ pub fn render(review: Review) -> Text {
 }
 
 fn rows(review: Review) -> List<List<Text>> {
-  // There's a row for each observation that's out of the adjustment, and for no other.
-  claim result.size == review.current.left_out.size
-  claim every k, index in review.current.left_out {
-    result[k].size == 8 and result[k][1] == "{review.survey.observations[index].line}"
+  // There's a row for each observation that's out of the adjustment, one for each freed point, and
+  // no other.
+  claim result.size == review.steps.size
+  claim review.steps.filter_map(step => step.observation()) == review.current.left_out
+  claim review.steps.filter_map(step => step.point()) == review.current.freed
+
+  // Each has its line, and the reason that was given for its step.
+  claim every k, step in review.steps {
+    result[k].size == 8 and match step.change {
+      :rejected(suspect) => result[k][1]
+          == "{review.survey.observations[suspect.fit.observation].line}"
+        and result[k][7] == reason(review.criteria.critical, step.note)
+      :freed(trial) => result[k][1] == "{review.survey.points[trial.point].line}"
+        and result[k][7] == freeing_reason(step.note)
+    }
   }
 
-  // Its reason is the one that was given when that observation was rejected.
-  claim every k, rejection in review.rejections {
-    rejection.suspect.fit.observation == review.current.left_out[k]
-      and result[k][7] == reason(review.criteria.critical, rejection.note)
-  }
-
-  List.filled_by(review.rejections.size, k => row(review, k))
+  List.filled_by(review.steps.size, k => match review.steps[k].change {
+    :rejected(suspect) => rejection_row(review, k, suspect.fit)
+    :freed(trial) => freed_row(review, k, trial)
+  })
 }
 
 // A row has the numbers from the adjustment in which its observation was proposed.
-fn row(review: Review, step: Size) -> List<Text> {
-  rejection = review.rejections[step]
-  fit = rejection.suspect.fit
+fn rejection_row(review: Review, step: Size, fit: Fit) -> List<Text> {
   observation = review.survey.observations[fit.observation]
   [
     "{step + 1}",
@@ -101,7 +109,22 @@ fn row(review: Review, step: Size) -> List<Text> {
     observation.measurement.unit().symbol,
     report.normalized_text(fit),
     decimal(fit.redundancy, 3),
-    reason(review.criteria.critical, rejection.note),
+    reason(review.criteria.critical, review.steps[step].note),
+  ]
+}
+
+// A point that was untested has no shift or score.
+fn freed_row(review: Review, step: Size, trial: Trial) -> List<Text> {
+  (point, unit) = (review.survey.points[trial.point], Unit.millimetre)
+  [
+    "{step + 1}",
+    "{point.line}",
+    "fixed {point.name} {decimal(point.position.east, 4)} {decimal(point.position.north, 4)}",
+    trial.shift.map(shift => decimal(shift.east.hypot(shift.north) / unit.scale, 1)) else "",
+    unit.symbol,
+    trial.shift.map(shift => decimal(shift.score, 2)) else "",
+    "",
+    freeing_reason(review.steps[step].note),
   ]
 }
 
@@ -110,4 +133,10 @@ fn reason(critical: F64, note: Str) -> Text {
 
   finding = "largest normalized residual above {critical}"
   if note.is_empty() { finding } else { "{finding}: {note}" }
+}
+
+fn freeing_reason(note: Str) -> Text {
+  claim result.starts_with("set free") and result.ends_with(note)
+
+  if note.is_empty() { "set free" } else { "set free: {note}" }
 }

@@ -1,5 +1,5 @@
 import random
-import ./samples { bridge, network_of, random_network }
+import ./samples { bridge, network_of, random_control, random_network }
 
 const usual = Criteria { critical: snooping.default_critical, floor: snooping.default_floor }
 
@@ -19,7 +19,7 @@ test "the bridge's two blunders go one at a time, and the readings they dragged 
 
   expect review.reject("") fails :nothing_proposed
   expect review.decline() fails :nothing_proposed
-  expect review.rejections.map(rejection => rejection.note) == ["wrong prism", ""]
+  expect review.steps.map(step => step.note) == ["wrong prism", ""]
   expect review.current.fits.size == 18
 }
 
@@ -51,10 +51,32 @@ test "testing stops by itself when no degree of freedom is left" (seed: u64) {
   expect review.current.degrees_of_freedom() == 0
 }
 
-type Step = reject | decline | back
+test "only a fixed point can be set free, once, and only while three or more are fixed" {
+  var review = Review.new(network_of(samples.disturbed), usual)
+  expect review.set_free(each(4, 99), "") fails :not_offered
 
-test "any steps act like a stack of states" (seed: u64, steps: List<Step>) {
-  var survey = random_network(seed), rng = random.new(seed)
+  review.set_free(2, "")
+  expect review.set_free(2, "") fails :not_offered
+
+  review.set_free(0, "")
+  expect review.set_free(1, "") fails :not_offered
+  expect review.current.freed == [2, 0]
+}
+
+test "setting a point free resumes testing, and going back returns to the decline" {
+  var review = Review.new(network_of(samples.disturbed), usual)
+  review.decline()
+  declined = copy review
+  review.set_free(0, "")
+  expect review.proposal() is not none
+  expect review.go_back() and review == declined
+}
+
+type Move = reject | decline | set_free | back
+
+test "any steps act like a stack of states" (seed: u64, has_control: Bool, steps: List<Move>) {
+  var survey = if has_control { random_control(seed) } else { random_network(seed) }
+  var rng = random.new(seed)
   for edit observation in survey.observations {
     if rng.below(3) == 0 { observation.value += 40.0 * observation.sigma * rng.normal() }
   }
@@ -67,6 +89,17 @@ test "any steps act like a stack of states" (seed: u64, steps: List<Step>) {
         expect review.go_back() == not earlier.is_empty()
         expect review == (earlier.pop() else before)
       }
+      :set_free => {
+        point: Size = rng.below(survey.points.size)
+        review.set_free(point, "note") catch _ {
+          expect review == before
+          continue
+        }
+
+        expect review.used() == before.used()
+        expect review.current.freed == before.current.freed + [point]
+        earlier.push(before)
+      }
       :reject | :decline => {
         (if step is :reject { review.reject("note") } else { review.decline() }) catch _ {
           expect review == before
@@ -75,6 +108,7 @@ test "any steps act like a stack of states" (seed: u64, steps: List<Step>) {
 
         removed = if step is :reject { before.proposal()?.fit.observation } else { none }
         expect review.used() == before.used().filter(index => index != removed)
+        expect review.current.freed == before.current.freed
         earlier.push(before)
       }
     }

@@ -25,7 +25,7 @@ pub fn random_network(seed: u64) -> Network {
     position = Position { east: 5e5 + radius * turn.sin(), north: 6e6 + radius * turn.cos() }
     guess = if i < 2 { position } else { position.moved(rng.normal(), rng.normal()) }
     truth.push(position)
-    points.push(Point { name: "P{i}", position: guess, is_fixed: i < 2 })
+    points.push(Point { line: 100 + i, name: "P{i}", position: guess, is_fixed: i < 2 })
   }
 
   var measurements = List<Measurement>()

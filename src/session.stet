@@ -51,16 +51,14 @@ pub fn run(edit review: Review, destination: Destination) -> Ending {
       and identical(shown, saving)
   }
 
-  // Quitting drops no rejection unless the engineer has just agreed to that.
+  // Quitting drops no step unless the engineer has just agreed to that.
   claim if succeeds and result is :quit {
-    last ask_command(shown) returned some(:quit)
-      and (shown.rejections.is_empty() or just_said_yes())
+    last ask_command(shown) returned some(:quit) and (shown.steps.is_empty() or just_said_yes())
   }
 
-  // However else it ends, any rejections are printed, so that the work can be recovered.
+  // However else it ends, any steps are printed, so that the work can be recovered.
   claim if fails or result is :cut_short {
-    review.rejections.is_empty()
-      or (last print_list(printed) returned _ and identical(printed, review))
+    review.steps.is_empty() or (last print_list(printed) returned _ and identical(printed, review))
   }
 
   show_report(review)
@@ -76,11 +74,11 @@ pub fn run(edit review: Review, destination: Destination) -> Ending {
       }
     }
   } catch lost {
-    if not review.rejections.is_empty() { print_list(review) }
+    if not review.steps.is_empty() { print_list(review) }
     fail lost
   }
 
-  if not review.rejections.is_empty() { print_list(review) }
+  if not review.steps.is_empty() { print_list(review) }
   :cut_short
 }
 
@@ -135,7 +133,7 @@ fn status(review: Review) -> Text {
   // The question names the proposal, which is what `Review.reject` takes out.
   claim if review.proposal() is some(suspect) {
     result.starts_with(
-      "Step {review.rejections.size + 1}: reject {review.survey.cite(suspect.fit.observation)}?"
+      "Step {review.steps.size + 1}: reject {review.survey.cite(suspect.fit.observation)}?"
     )
   }
 
@@ -191,7 +189,7 @@ fn proposal_text(review: Review, suspect: Suspect) -> Text {
   }
 
   lines = evidence(review, suspect) + warnings(review, suspect)
-  "Step {review.rejections.size + 1}: reject {review.survey.cite(suspect.fit.observation)}?\n"
+  "Step {review.steps.size + 1}: reject {review.survey.cite(suspect.fit.observation)}?\n"
     + lines.join("\n")
 }
 
@@ -285,7 +283,7 @@ fn save(review: Review, destination: Destination) -> Bool {
     return false
   }
 
-  Console.print("Saved {rejection_count(review)}.")
+  Console.print("Saved {step_count(review)}.")
   true
 }
 
@@ -296,13 +294,15 @@ fn print_list(review: Review) {
 }
 
 fn confirm_quit(review: Review) -> Bool {
-  claim if succeeds { result == (review.rejections.is_empty() or just_said_yes()) }
+  claim if succeeds { result == (review.steps.is_empty() or just_said_yes()) }
 
-  if review.rejections.is_empty() { return true }
-  answer = dialog.ask("Quit without saving {rejection_count(review)}? [y/N]")
+  if review.steps.is_empty() { return true }
+  answer = dialog.ask("Quit without saving {step_count(review)}? [y/N]")
   answer is :text(typed) and typed.trim().lower_ascii() is "y" | "yes"
 }
 
-fn rejection_count(review: Review) -> Text {
-  review.rejections.size.with_noun("rejection", "rejections")
+fn step_count(review: Review) -> Text {
+  rejections = review.current.left_out.size.with_noun("rejection", "rejections")
+  if review.current.freed.is_empty() { return rejections }
+  "{rejections} and {review.current.freed.size.with_noun("freed point", "freed points")}"
 }
