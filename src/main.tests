@@ -228,7 +228,7 @@ test "an angle that's 180° out is named, and yes still rejects the proposal" wi
         Normalized residual 28362.55, redundancy 0.676.
         The reading looks 344868.4 sec too small.
         Check line 9 (angle D C E) first: it's far from the file's coordinates.
-      [y]es, [n]o, [r]eport, [s]ave and finish, [q]uit?
+      [y]es, [n]o, [f]ixed points, [r]eport, [s]ave and finish, [q]uit?
 
       """
 
@@ -479,6 +479,42 @@ test "an answer that can't be read ends the review" with scenarios {
   with_tool(() => {
     fault = "error(Stdin.read, {each(1, 3)}, failed(other))"
     check_all_or_nothing("bridge.net out.csv --replace", input: "y\n\ns\n", replay: fault)
+  })
+}
+
+test "a fixed point's name can have spaces around it, and the choice can be typed in full"
+    with scenarios {
+  with_tool(() => {
+    write_file("bridge.net", samples.disturbed)
+    expect saved_after("fixed\n  C \n kerb relaid \ns\n")
+      == "{header}1,3,fixed C 1710.4600 1560.8500,72.6,mm,18.81,,set free: kerb relaid\n"
+  })
+}
+
+test "nothing is set free if the name is blank, or the input ends at either question"
+    with scenarios {
+  with_tool(() => {
+    write_file("bridge.net", samples.disturbed)
+    printed = conversation(each("f\n", "f\n  \n", "f\nC\n"))
+    expect printed.count("Nothing was set free.\n") == 1 and printed.count("Observations:") == 1
+    expect printed.ends_with("[q]uit?\n")
+  })
+}
+
+test "a freed point is guarded as a rejection is" with scenarios {
+  with_tool(() => {
+    write_file("bridge.net", samples.disturbed)
+    row = "1,3,fixed C 1710.4600 1560.8500,72.6,mm,18.81,,set free\n"
+    ended = run_command("bridge.net out.csv", input: "f\nC\n\nq\nn\n")
+    expect ended.exit_code == 1 and ended.stdout.ends_with(row)
+
+    review = start_command("bridge.net out.csv")
+    review.type_text("f\nC\n\n")
+    expect becomes_true(1s, () => review.stdout().contains("Testing is complete"))
+    write_file("out.csv", "taken")
+    review.type_text("s\n")
+    expect becomes_true(1s, () => review.stderr().contains("That list wasn't saved"))
+    expect review.stdout().contains(row)
   })
 }
 

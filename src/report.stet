@@ -1,7 +1,8 @@
 // The adjustment report, as plain text.
 import unicode
 import ./adjustment { Adjustment, Fit, total_redundancy }
-import ./network { Network }
+import ./control
+import ./network { Network, Unit }
 import ./snooping { Criteria }
 
 pub fn render(survey: Network, adjusted: Adjustment, criteria: Criteria) -> Text {
@@ -79,4 +80,27 @@ fn coordinate_table(survey: Network, adjusted: Adjustment) -> Text {
   }
 
   unicode.format_table(rows, [:left, :right, :right])
+}
+
+// Returns the test of each point that's still fixed.
+pub fn fixed_point_table(survey: Network, adjusted: Adjustment, criteria: Criteria) -> Text {
+  suspects = Set.of(control.suspects(adjusted.trials, adjusted.fits, criteria))
+  var rows: List<List<Text>> = [["Fixed point", "Shift east", "Shift north", "Score"]]
+  for trial in adjusted.trials {
+    var row: List<Text> = [survey.points[trial.point].name]
+    if trial.shift is some(shift) {
+      row.extend([millimetres(shift.east), millimetres(shift.north), decimal(shift.score, 2)])
+    } else {
+      row.extend(["-", "-", "-", "untested"])
+    }
+
+    if suspects.has(trial.point) { row.push("suspect") }
+    rows.push(row)
+  }
+
+  unicode.format_table(rows, [:left, :right, :right, :right])
+}
+
+fn millimetres(metres: F64) -> Text {
+  "{decimal(metres / Unit.millimetre.scale, 1)} {Unit.millimetre.symbol}"
 }

@@ -14,6 +14,7 @@ import ./snooping { Suspect }
 table Command | label: Str {
   yes         | "[y]es"
   no          | "[n]o"
+  fixed       | "[f]ixed points"
   back        | "[b]ack"
   report      | "[r]eport"
   save        | "[s]ave and finish"
@@ -34,6 +35,19 @@ pub fn run(edit review: Review, destination: Destination) -> Ending {
 
   // The reason that's kept is the answer that was just given.
   claim before Review.reject(_, note) {
+    last dialog.ask("Your reason, if you know one?") returned :text(typed) and note == typed.trim()
+  }
+
+  // A point is set free only if the engineer has asked for this state's fixed points, and then
+  // typed its name.
+  claim before Review.set_free(freeing, point, _) {
+    last ask_command(shown) returned some(:fixed)
+      and identical(shown, freeing)
+      and last dialog.ask("Which point do you want to set free, if any?") returned :text(typed)
+      and freeing.survey.points[point].name == typed.trim()
+  }
+
+  claim before Review.set_free(_, _, note) {
     last dialog.ask("Your reason, if you know one?") returned :text(typed) and note == typed.trim()
   }
 
@@ -67,6 +81,7 @@ pub fn run(edit review: Review, destination: Destination) -> Ending {
       match command {
         :yes => reject(edit review)
         :no => review.decline() catch _ { panic("no is only offered with a proposal") }
+        :fixed => offer_fixed_points(edit review)
         :back => go_back(edit review)
         :report => show_report(review)
         :save => if save(review, destination) { return :saved }
@@ -89,6 +104,7 @@ fn show_report(review: Review) {
 fn available_commands(review: Review) -> List<Command> {
   Command.all.filter(command => match command {
     :yes | :no => review.proposal() is not none
+    :fixed => not review.current.trials.is_empty()
     :back => review.can_go_back()
     :report | :save | :quit => true
   })
@@ -264,6 +280,40 @@ fn reject(edit review: Review) {
   review.reject(note.trim()) catch refusal {
     :unsolvable(cause) = refusal else panic("yes is only offered with a proposal")
     Console.print("Refused. Without it, {cause.explain(review.survey)}.")
+    return
+  }
+
+  show_report(review)
+}
+
+fn offer_fixed_points(edit review: Review) {
+  Console.print(report.fixed_point_table(review.survey, review.current, review.criteria).trim_end())
+  answer = dialog.ask("Which point do you want to set free, if any?")
+  name = if answer is :text(typed) { typed.trim() } else { "" }
+  if name.is_empty() {
+    Console.print("Nothing was set free.")
+    return
+  }
+
+  trial = review.current.trials.first_where(
+    each => review.survey.points[each.point].name == name
+  ) else {
+    Console.print("That isn't a fixed point.")
+    return
+  }
+
+  set_free(edit review, trial.point)
+}
+
+fn set_free(edit review: Review, point: Size) {
+  :text(note) = dialog.ask("Your reason, if you know one?") else {
+    Console.print("Nothing was set free.")
+    return
+  }
+
+  review.set_free(point, note.trim()) catch refusal {
+    :unsolvable(cause) = refusal else panic("only a point that was tried can be named")
+    Console.print("Refused. With it free, {cause.explain(review.survey)}.")
     return
   }
 
