@@ -871,15 +871,29 @@ test "a rejected reading stays out, and a point that's no suspect can be set fre
   })
 }
 
-// The plain model of a review: a rejection rubs a line out of the file, and starts afresh.
+// The plain model of a review: a rejection rubs a line out of the file, setting a point free writes
+// `point` for its `fixed`, and either starts afresh.
 data Finding { line: Int, normalized: F64, redundancy: F64 }
-data Entry { finding: Finding, note: Text }
 
-fn worst_without(entries: [Entry], critical: F64, floor: F64) -> Finding? {
-  var lines = samples.bridge_text().lines().map(line => copy line)
-  for entry in entries { lines[entry.finding.line - 1] = "" }
-  survey = samples.network_of(lines.join("\n"))
+// A freed point has no finding.
+data Entry { line: Int, finding: Finding?, note: Text, was_declined: Bool = false }
 
+fn edited(file: Str, entries: [Entry]) -> Network {
+  var lines = file.lines().map(line => copy line)
+  for entry in entries {
+    at = entry.line - 1
+    lines[at] = if entry.finding is none { lines[at].replace("fixed", "point") } else { "" }
+  }
+
+  samples.network_of(lines.join("\n"))
+}
+
+fn can_adjust(survey: Network) -> Bool {
+  _ = adjustment.adjust(survey, []) catch _ { return false }
+  true
+}
+
+fn worst_in(survey: Network, critical: F64, floor: F64) -> Finding? {
   var findings = List<Finding>()
   for fit in adjustment.adjust(survey, []).fits {
     if fit.redundancy <= floor { continue }
@@ -893,7 +907,8 @@ fn worst_without(entries: [Entry], critical: F64, floor: F64) -> Finding? {
     .first_where(each => { each.normalized.abs() > critical })
 }
 
-type Action = yes | yes_with_reason | no | back | report | mistype | nearly_quit
+type Name = a | b | c | d | e | m
+type Action = yes | yes_with_reason | no | free(Name) | back | report | mistype | nearly_quit
 type Actions = List<Action> where it.size <= 24
 
 table Setting | critical: F64 | floor: F64 {
@@ -902,10 +917,12 @@ table Setting | critical: F64 | floor: F64 {
   high_floor  | 0.5           | 0.6
 }
 
-fn check_against_model(setting: Setting, actions: [Action]) {
+fn check_against_model(file: Str, setting: Setting, actions: [Action]) {
+  write_file("bridge.net", file)
   var answers = "", entries = List<Entry>(), is_declined = false, questions = List<Text>()
   for turn in 0..=actions.size {
-    worst = if is_declined { none } else { worst_without(entries, setting.critical, setting.floor) }
+    survey = edited(file, entries)
+    worst = if is_declined { none } else { worst_in(survey, setting.critical, setting.floor) }
     if worst is some(found) {
       questions.push("Step {entries.size + 1}: reject line {found.line}")
     }
@@ -918,15 +935,33 @@ fn check_against_model(setting: Setting, actions: [Action]) {
         found = worst else continue
         note = if action is :yes { "" } else { "reason {turn}" }
         answers.add(" {note} \n")
-        entries.push(Entry { finding: found, note })
+        entries.push(Entry { line: found.line, finding: found, note })
       }
       :no => {
         answers.add("n\n")
         if worst is not none { is_declined = true }
       }
+      :free(choice) => {
+        answers.add("f\n")
+        if survey.points.count(point => point.is_fixed) < 3 { continue }
+        name = choice.name.upper_ascii()
+        answers.add("{name}\n")
+        point = survey.points.first_where(each => each.is_fixed and each.name == name) else continue
+        answers.add("moved {turn}\n")
+        entry = Entry {
+          line: point.line,
+          finding: none,
+          note: "moved {turn}",
+          was_declined: is_declined,
+        }
+
+        if not can_adjust(edited(file, entries + [entry])) { continue }
+        entries.push(entry)
+        is_declined = false
+      }
       :back => {
         answers.add("b\n")
-        if is_declined { is_declined = false } else { _ = entries.pop() }
+        is_declined = not is_declined and entries.pop() is some(last) and last.was_declined
       }
       :report => answers.add("r\n")
       :mistype => answers.add("t\n")
@@ -937,7 +972,13 @@ fn check_against_model(setting: Setting, actions: [Action]) {
   options = "--replace --critical {setting.critical} --floor {setting.floor}"
   ended = run_command("bridge.net out.csv {options}", input: "{answers}s\n")
   expect ended.exit_code == 0
-  expect ended.stdout.ends_with("Saved {entries.size.with_noun("rejection", "rejections")}.\n")
+
+  rejected = entries.filter(entry => entry.finding is not none)
+  freed = entries.size - rejected.size
+  also = if freed == 0 { "" } else { " and {freed.with_noun("freed point", "freed points")}" }
+  expect ended.stdout.ends_with(
+    "Saved {rejected.size.with_noun("rejection", "rejections")}{also}.\n"
+  )
 
   var asked = ended.stdout.lines()
     .filter(line => line.starts_with("Step "))
@@ -949,13 +990,26 @@ fn check_against_model(setting: Setting, actions: [Action]) {
   last_report = ended.stdout.split_text("Observations:").last() else panic("there's a report")
   marked = last_report.lines().filter(line => line.ends_with(" rejected"))
   expect marked.filter_map(line => line.words().first()?.to_int())
-    == entries.map(entry => entry.finding.line).sorted()
+    == rejected.map(entry => entry.line).sorted()
+
+  expect last_report.count("  freed\n") == freed
+  expect last_report.lines()
+      .filter(line => line.ends_with("  fixed"))
+      .map(line => line.words().list().join(" "))
+    == edited(file, entries).points.filter(point => point.is_fixed).map(point => {
+      "{point.name} {point.position.east.to_fixed(4)} {point.position.north.to_fixed(4)} fixed"
+    })
 
   rows = csv.rows(read_file("out.csv") else "", ',')
   expect rows.size == 1 + entries.size
   for k, entry in entries {
-    (row, found) = (rows[k + 1], entry.finding)
-    expect row[0] == "{k + 1}" and row[1] == "{found.line}"
+    row = rows[k + 1]
+    expect row[0] == "{k + 1}" and row[1] == "{entry.line}"
+    found = entry.finding else {
+      expect row[7] == "set free: {entry.note}"
+      continue
+    }
+
     expect row[5] == found.normalized.to_fixed(2) and row[6] == found.redundancy.to_fixed(3)
     note = if entry.note.is_empty() { "" } else { ": {entry.note}" }
     expect row[7] == "largest normalized residual above {setting.critical}{note}"
@@ -966,11 +1020,22 @@ test "the questions, the report and the list agree with a plain model" (
   setting: Setting,
   actions: Actions,
 ) with scenarios {
-  with_tool(() => check_against_model(setting, actions))
+  with_tool(() => check_against_model(samples.bridge_text(), setting, actions))
+}
+
+test "they agree when there are fixed points to set free" (setting: Setting, actions: Actions)
+    with scenarios {
+  // D is 40 mm out, and only a side shot reaches M.
+  file = samples.bridge_text()
+    .replace("point C     1710      1561", "fixed C 1710.400 1560.900")
+    .replace("point D     1290      1745", "fixed D 1290.240 1745.100")
+    .replace("point M     1850      1702", "fixed M 1850.300 1702.460")
+
+  with_tool(() => check_against_model(file, setting, actions))
 }
 
 test "they agree all the way to the last spare observation, and back" with scenarios {
   there = List.filled(13, Action.yes_with_reason)
   actions = there + List.filled(each(0, 5, 13), Action.back) + [Action.yes]
-  with_tool(() => check_against_model(:eager, actions))
+  with_tool(() => check_against_model(samples.bridge_text(), :eager, actions))
 }

@@ -1,5 +1,8 @@
 #!/usr/bin/env python3
-"""Reviews a shuffled grid of points with three planted blunders. Its side can be given."""
+"""Reviews a shuffled grid of points with three planted blunders, and then with a wrong fixed point.
+
+Its side can be given.
+"""
 import csv
 import math
 import os
@@ -73,3 +76,30 @@ with open("grid.net", "w") as file:
     file.write("\n".join(lines + ["fixed Far 0 0"]).replace("fixed P", "point P", 1))
 run = subprocess.run(command, input="q\n", capture_output=True, text=True)
 assert run.returncode == 2 and "don't determine point" in run.stderr, run.stderr
+
+# That's also why neither corner can be tested.
+with open("grid.net", "w") as file:
+    file.write("\n".join(lines + ["fixed Far 0 0"]))
+run = subprocess.run(command, input="f\n\nq\n", capture_output=True, text=True)
+assert run.returncode == 0 and run.stdout.count(" -  untested\n") == 3, run.stdout[-500:]
+
+# Of 30 fixed points, the one that's 100 mm out has the top score, and no reading has to go.
+control = {name(point): truth[point] for point in random.sample(sorted(truth), 30)}
+moved = next(iter(control))
+control[moved] = (control[moved][0] + 0.06, control[moved][1] - 0.08)
+with open("grid.net", "w") as file:
+    for point, (east, north) in truth.items():
+        kind = "fixed" if name(point) in control else "point"
+        print(kind, name(point), *control.get(name(point), (round(east), round(north))), file=file)
+    readings = [line for line in lines if line.startswith(("distance", "angle"))]
+    file.write("\n".join(line for line in readings if line not in blunders))
+run = subprocess.run(command, input=f"f\n{moved}\n\ns\n", capture_output=True, text=True)
+assert run.returncode == 0, run.stderr
+before, after = run.stdout.split("Your reason")
+scores = {row.split()[0]: row.split()[-2] for row in before.splitlines() if row.endswith("suspect")}
+assert max(scores, key=lambda point: float(scores[point])) == moved, scores
+assert "Testing is complete" in after and "may be wrong" not in after
+
+with open("list.csv", encoding="utf-8-sig") as file:
+    [row] = csv.DictReader(file)
+assert row["reason"] == "set free" and 85 < float(row["residual"]) < 115, row

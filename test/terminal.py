@@ -62,6 +62,20 @@ turns += step(2, CTRL_C) + [("Quit without saving 1 rejection?", CTRL_C)]
 turns += step(2, "s\r") + [("Saved 1 rejection.", "")]
 assert review("true", turns, term="dumb") == 0
 
+# Ctrl-C or Ctrl-D backs out of setting a point free, at either question.
+with open(NETWORK) as bridge, open("control.net", "w") as file:
+    file.write(bridge.read().replace("point C", "fixed C"))
+for term, cancels in [("xterm", [CTRL_C, CTRL_D]), ("dumb", [CTRL_C])]:
+    ask = [(CHOICES, "f\r"), ("Shift north", "")]
+    turns = []
+    for keys in cancels:
+        turns += ask + [("if any?", keys), ("Nothing was set free.", "")]
+        turns += ask + [("if any?", "C\r"), ("Your reason", keys), ("Nothing was set free.", "")]
+    turns += ask + [("if any?", "C\r"), ("Your reason", "\r")]
+    turns += step(2, CTRL_C) + [("Quit without saving 0 rejections and 1 freed point?", "\r")]
+    turns += step(2, "s\r") + [("Saved 0 rejections and 1 freed point.", "")]
+    assert review("true", turns, term, "control.net") == 0
+
 # Ctrl-C between two questions does nothing. This report is too long for the terminal to hold, so
 # the program is still printing it when the key is pressed.
 with open(NETWORK) as bridge, open("long.net", "w") as file:
