@@ -80,18 +80,31 @@ pub fn Factor.check_row(self, row: Size, diagonal: F64) {
 
 // Returns the x for which the matrix times x is `right_side`.
 pub fn Factor.solve(self, right_side: [F64]) -> List<F64> {
-  var x = copy right_side
+  var sides = [copy right_side]
+  @solve_together(edit sides)
+  sides[0]
+}
+
+// Replaces each right side with its solution. Every row has to wait for the one before it, so two
+// sides take little longer than one. Rows that would stay zero are skipped.
+pub fn Factor.solve_together<n>(self, edit sides: [List<F64>; n]) {
+  var last_solved = -1
   for i, row in @rows {
-    x[i] = (x[i] - math.dot(row.between(row.first, i), x[row.first..i])) / row.at(i)
+    if row.first > last_solved and sides.all(x => x[i] == 0.0) { continue }
+    (entries, root) = (row.between(row.first, i), row.at(i))
+    for edit x in sides { x[i] = (x[i] - math.dot(entries, x[row.first..i])) / root }
+    last_solved = i
   }
 
   for i, row in reverse @rows {
-    value = x[i] / row.at(i)
-    x[i] = value
-    add_multiple(edit x[row.first..i], -value, row.between(row.first, i))
+    if sides.all(x => x[i] == 0.0) { continue }
+    (entries, root) = (row.between(row.first, i), row.at(i))
+    for edit x in sides {
+      value = x[i] / root
+      x[i] = value
+      add_multiple(edit x[row.first..i], -value, entries)
+    }
   }
-
-  x
 }
 
 // Returns the inverse's entries that are inside the envelope. This is Takahashi's recurrence, which

@@ -53,3 +53,22 @@ test "a matrix that's nearly singular is found even if every pivot passes" {
   matrix.add(1, 1, 1.0 + 1e-8)
   expect matrix.factor([1.0, 1.0]).check_rank() fails Singular { row: 0 }
 }
+
+test "sparse right sides that are solved together satisfy their equations" (
+  size: SmallSize,
+  seed: u64,
+) {
+  (matrix, full) = random_matrix(size, seed)
+  var rng = random.new(seed), sides = [List.filled(size, 0.0), List.filled(size, 0.0)]
+  for edit side in sides {
+    for edit value in side {
+      if rng.below(5) == 0 { value = rng.normal() }
+    }
+  }
+
+  var solutions = copy sides
+  matrix.factor(List.filled(size, 1.0)).solve_together(edit solutions)
+  for k, x in solutions {
+    for i, row in full { expect math.dot(row, x).is_near(sides[k][i], 1e-12) }
+  }
+}

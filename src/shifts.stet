@@ -38,7 +38,8 @@ fn estimate_shift(
   if ties.size < 2 { return none }
 
   // How far every other unknown would give way, for each metre that the point moves east or north.
-  responses = [0, 1].map(axis => factor.solve(coupling(ties, axis, equations, step.size)))
+  var responses = [coupling(ties, 0, equations, step.size), coupling(ties, 1, equations, step.size)]
+  factor.solve_together(edit responses)
 
   var reduced = Matrix.new([0, 0]), pull = [0.0, 0.0], scale = 0.0
   for tie in ties {
@@ -81,6 +82,7 @@ fn check_others(responses: [List<F64>], own: Matrix, factor: Factor, cofactors: 
   (east_east, east_north, north_north) = (own.at(0, 0), own.at(0, 1), own.at(1, 1))
   for i, east in responses[0] {
     north = responses[1][i]
+    if east == 0.0 and north == 0.0 { continue }
     added = east * east * east_east + 2.0 * east * north * east_north + north * north * north_north
     factor.check_row(i, cofactors.at(i, i) + added)
   }
