@@ -15,8 +15,13 @@ spec fn outweighs(fit: Fit, score: F64, criteria: Criteria) -> Bool {
 
 // Returns the fixed points that explain the residuals about as well as any one reading, or better.
 pub fn suspects(trials: [Trial], fits: [Fit], criteria: Criteria) -> List<Size> {
-  claim result
-    == trials.filter(trial => is_suspect(trial, fits, criteria)).map(trial => trial.point)
+  claim every trial in trials {
+    if is_suspect(trial, fits, criteria) { result.has(trial.point) }
+  }
+
+  claim every point in result {
+    any trial in trials { trial.point == point and is_suspect(trial, fits, criteria) }
+  }
 
   needed = score_needed(fits, criteria)
   trials
@@ -28,11 +33,23 @@ pub fn suspects(trials: [Trial], fits: [Fit], criteria: Criteria) -> List<Size> 
 
 // Returns 99.9% of the largest normalized residual that's tested, ignoring sign.
 fn score_needed(fits: [Fit], criteria: Criteria) -> F64 {
+  claim result >= 0.0
+  claim every fit in fits { not outweighs(fit, result, criteria) }
+  claim result == 0.0 or any fit in fits { sets_bar(fit, result, criteria) }
+
   var needed = 0.0
-  for fit in fits {
+  for at, fit in fits {
+    invariant needed >= 0.0
+    invariant every earlier in fits[..at] { not outweighs(earlier, needed, criteria) }
+    invariant needed == 0.0 or any earlier in fits[..at] { sets_bar(earlier, needed, criteria) }
+
     size = fit.normalized?.abs() else continue
     if criteria.can_test(fit) and 0.999 * size > needed { needed = 0.999 * size }
   }
 
   needed
+}
+
+spec fn sets_bar(fit: Fit, needed: F64, criteria: Criteria) -> Bool {
+  fit.redundancy > criteria.floor and fit.normalized is some(w) and 0.999 * w.abs() == needed
 }

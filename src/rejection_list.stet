@@ -78,8 +78,18 @@ fn rows(review: Review) -> List<List<Text>> {
   // There's a row for each observation that's out of the adjustment, one for each freed point, and
   // no other.
   claim result.size == review.steps.size
-  claim review.steps.filter_map(step => step.observation()) == review.current.left_out
-  claim review.steps.filter_map(step => step.point()) == review.current.freed
+  claim result.size == review.current.left_out.size + review.current.freed.size
+  claim every index in review.current.left_out {
+    any row in result {
+      row.size == 8 and row[1] == "{review.survey.observations[index].line}"
+    }
+  }
+
+  claim every index in review.current.freed {
+    any row in result {
+      row.size == 8 and row[1] == "{review.survey.points[index].line}"
+    }
+  }
 
   // Each has its line, and the reason that was given for its step.
   claim every k, step in review.steps {

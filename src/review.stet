@@ -115,6 +115,7 @@ pub fn Review.reject(edit self, note: Str) {
 
   prove remaining(@survey, @current.left_out).has(suspect.fit.observation)
   proof one_fewer_remains(@survey.observations.size, @current.left_out, suspect.fit.observation)
+  prove after.fits.size + 1 == @current.fits.size
   before = replace(edit @current, after)
   @steps.push(Step { change: :rejected(suspect), note, before, was_declined: false })
 }
@@ -185,6 +186,13 @@ pub fn Review.go_back(edit self) -> Bool {
   @is_declined = last.was_declined
   @current = take last.before
   true
+}
+
+// No two steps reject the same observation or free the same point, so none is listed twice.
+pub proof fn no_step_is_repeated(review: Review, i: Size, j: Size) {
+  require i < j < review.steps.size
+  claim review.steps[i].observation() != review.steps[j].observation()
+    or review.steps[i].point() != review.steps[j].point()
 }
 
 pub proof fn going_back_undoes_a_rejection(start: Review, note: Str) {

@@ -262,6 +262,12 @@ fn worse_line(cited: Str) -> Text {
 
 // Returns a line for each suspect fixed point. Each begins with a line break, to follow the status.
 fn point_warnings(review: Review) -> Text {
+  claim every trial in review.current.trials {
+    if control.is_suspect(trial, review.current.fits, review.criteria) {
+      result.contains(point_line(review.survey.points[trial.point].name))
+    }
+  }
+
   control.suspects(review.current.trials, review.current.fits, review.criteria)
     .map(point => point_line(review.survey.points[point].name))
     .join("")
