@@ -3,7 +3,8 @@
 Finds the bad readings in a survey control network of angles and distances. It adjusts the network
 by least squares, and pages a report of every observation's residual, normalized residual and
 redundancy number. Then it proposes the worst observation for rejection. If you confirm, it adjusts
-again and proposes the next. At the end it saves the rejections, with their reasons, as CSV.
+again and proposes the next. It also tests the fixed points, and lets you set a wrong one free. At the
+end it saves the rejections and the freed points, with their reasons, as CSV.
 
     stet build
     tmp/main examples/bridge.net rejections.csv
@@ -19,7 +20,8 @@ After the report, it asks:
 |-|-|
 | `y` | Asks for your reason, which may be blank, then rejects the observation and shows the new report |
 | `n` | Keeps the observation. Testing stops there, since it distorts the other residuals |
-| `b` | Goes back a step, undoing a `y` or an `n` |
+| `f` | Shows the test of the fixed points, and lets you set one free. It needs three or more of them |
+| `b` | Goes back a step, undoing a `y`, an `n` or the freeing of a point |
 | `r` | Shows the report again |
 | `s` | Saves the list and finishes |
 | `q` | Finishes without saving |
@@ -74,8 +76,39 @@ that value. The one that's off by the largest multiple of its limit is named, if
 and isn't the proposal. This is a hint, and isn't always right. Rough approximate coordinates can set
 it off, and the remedy is to correct the file and start again.
 
+## Fixed points
+
+A fixed point that was disturbed or mistyped makes good readings look bad. So while three or more
+points are fixed, the console asks of each: what if it alone were a new point, with the same readings?
+`f` shows the answers, which are linear estimates from the current adjustment.
+
+    Fixed point  Shift east  Shift north  Score
+    A                     -            -      -  untested
+    E             -102.9 mm      11.5 mm  10.87  suspect
+    Which point do you want to set free, if any?
+
+The shift is how far the point would move, and the score is the square root of the fall in the sum of
+(residual / sigma)². A point is `untested` if the readings wouldn't then determine the network. It's
+`suspect` if its score is above the critical value, and at least 99.9% of every tested reading's
+normalized residual, ignoring sign. Each suspect gets this line before the choices, which never
+changes the proposal:
+
+    Fixed point E may be wrong. Type f to see its test.
+
+Type the exact name of any fixed point and then your reason, or a blank name to leave them all fixed.
+Setting a point free is a step. The report is the one that the file would give with `point` for that
+`fixed`, and marks the point `freed`. Rejected readings stay out, and testing resumes even after `n`.
+The list gets a row with the file's coordinates, and the shift's length and the score before the step:
+
+    1,3,fixed C 1710.4600 1560.8500,72.6,mm,18.81,,set free: kerb relaid
+
 ## Limits
 
+- Two fixed points can't be tested, so an error in either can only show up as bad readings.
+- A bad reading can make a good fixed point suspect, above all in a traverse. So can a wrong fixed
+  point nearby, so compare the scores.
+- Testing takes time for each fixed point. With 30 among 10,000 points, a step takes up to about half
+  as long again as it would untested. With 1,000 in a grid of that size, it takes a few seconds.
 - `--replace` saves through a link, to the file that it leads to. So another program that makes the
   list's name a link to the network, at the instant of the save, can destroy the network.
 - An adjustment has converged when its last step changes the readings by at most 0.01 standard
@@ -92,9 +125,15 @@ it off, and the remedy is to correct the file and start again.
 - An observation with a redundancy of 0.001 or less is never proposed, whatever the options.
 - A rejection takes out the proposed observation and no other. It happens only after you typed `y` or
   `yes` to a question that named that observation's line, and one yes rejects only one.
+- A point is set free only after you chose `f` and typed its name. That takes no observation out and
+  puts none back, and a rejection frees no point. In every adjustment, at least two points are still
+  fixed, and each of those has exactly the file's coordinates. That the solver holds them, and the
+  marks in the report, are only tested.
+- A fixed point is suspect just when its score meets the rule above, and each suspect's line is
+  printed before the choices. The order of those lines, and the table, are only tested.
 - No adjustment has fewer observations than unknowns, counting each observation once and two
-  unknowns for each new point. A step is refused only if adjusting the rest fails, and a refused step
-  changes nothing.
+  unknowns for each new or freed point. A step is refused only if the adjustment after it fails, and a
+  refused step changes nothing.
 - Going back restores exactly the state before the step.
 - The review uses your critical value and floor. Testing is never called complete while an outlier
   is left above that floor, and the count of untested observations has all that don't exceed it.
@@ -104,11 +143,11 @@ it off, and the remedy is to correct the file and start again.
 - Any other observation whose normalized residual is at least as large as the proposal's, ignoring
   sign, is named in the question. The rest of what the warnings say is only tested, and so is the
   choice of a reading to check.
-- `q` drops rejections only if you then answer `y` or `yes`. If your input ends or breaks instead,
-  they're printed. The text that's printed, and Ctrl-C, are only tested.
+- `q` drops rejections or freed points only if you then answer `y` or `yes`. If your input ends or
+  breaks instead, they're printed. The text that's printed, and Ctrl-C, are only tested.
 - The list that's saved is of the state in which you chose `s`. It has one row for each observation
-  that's out of the adjustment and no other, with its line and the reason that you gave for it.
-  The row's other cells, and the CSV's quoting, are only tested.
+  that's out of the adjustment, one for each freed point and no other, with its line and the reason
+  that you gave for it. The row's other cells, and the CSV's quoting, are only tested.
 - Apart from what your pager does, saving the list is the only way that a file is changed. It replaces
   a file only with `--replace`. A review that's refused at the start, with exit code 2, only reads.
 
@@ -119,8 +158,10 @@ it off, and the remedy is to correct the file and start again.
 - Just before it replaces a file, it asks the system whether that's the network file, by any name or
   link, and if so it doesn't save. Another program could still swap the two during the save itself.
 
-**Only tested:** reading the file and your answers; the least-squares arithmetic; that a sound network,
-step or save is accepted, and an undetermined network or a missing folder refused; that a network file
-which is renamed during the review isn't saved over; and the rest of what the report and the prompts
-say, including the critical value that they print. Whole reviews are compared with a plain model, which
-rubs each rejected line out of the file and adjusts afresh. The warnings are compared with another.
+**Only tested:** reading the file and your answers; the least-squares arithmetic, including a fixed
+point's shift and score and whether it's untested; that a sound network, step or save is accepted, and
+an undetermined network or a missing folder refused; that a network file which is renamed during the
+review isn't saved over; and the rest of what the report and the prompts say, including the critical
+value that they print. Whole reviews are compared with a plain model, which rubs each rejected line out
+of the file, writes `point` for each freed `fixed`, and adjusts afresh. The warnings are compared with
+another, and the shifts with a third.
