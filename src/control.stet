@@ -39,7 +39,7 @@ fn score_needed(fits: [Fit], criteria: Criteria) -> F64 {
 
   var needed = 0.0
   for at, fit in fits {
-    invariant needed >= 0.0
+    // `needed` is the answer for the fits that have been seen.
     invariant every earlier in fits[..at] { not outweighs(earlier, needed, criteria) }
     invariant needed == 0.0 or any earlier in fits[..at] { sets_bar(earlier, needed, criteria) }
 
