@@ -2,7 +2,9 @@
 
 ## Open questions about the spec
 
-None.
+- `--replace` allows saving over the `--clean` file. What if that's the network itself, or the list?
+  Both are refused, by any name or link, since rule 7 keeps the network and the list safe at a save.
+  To clean a network in place, save it under another name and then move it.
 
 ## Rules that must always hold
 
@@ -14,7 +16,7 @@ None.
 5. The redundancy numbers sum to the degrees of freedom, within rounding.
 6. Going back gives me exactly what I had before the step.
 7. The saved list has each freed point and each rejected reading once, with its reason, and nothing
-   else. Saving it never destroys my network file.
+   else. Saving never destroys my network file, and the cleaned network never destroys the list.
 8. A warning never changes which observation is proposed, or what my yes rejects.
 9. Any other observation whose normalized residual is at least as large as the proposal's, ignoring
    sign, is named beside it.
@@ -22,6 +24,9 @@ None.
 11. A fixed point keeps the file's coordinates until I set it free by name, and at least two always
     stay fixed.
 12. Setting a point free takes no reading out and puts none back.
+13. The cleaned network differs from the one that I reviewed in just the lines that the saved list
+    names.
+14. A new review of it begins with the residuals and coordinates of my last report.
 
 ## Other rules
 
@@ -63,3 +68,7 @@ None.
 - A save fails if the list's name has come to mean the network file since the review began.
 - If a save fails, the list is printed and the review goes on. If the pager fails, the report is
   printed.
+- The `--clean` file's name is checked after the list's, by the same rules and with the same messages,
+  even those that speak of "the list" or "the rejections".
+- The cleaned network isn't saved if its name has come to mean the network file or the list since the
+  review began, or without `--replace` if it has been taken. The list stays, and the exit code is 1.
