@@ -1,5 +1,28 @@
 // The network's file as the review leaves it.
+import io
+import ./rejection_list { Destination, IsNetwork }
 import ./review { Review }
+
+pub data CleanedFile {
+  name: Text,  // As the engineer typed it.
+  path: Path,
+  original: Text,  // The network's text, as it was read at the start.
+}
+
+pub data IsList {}
+
+IsList is Shown {
+  fn text(self) -> LogLine { "the cleaned network can't be saved over the list" }
+}
+
+// `list` is where the list has just been saved. What it says of replacing a file goes for this too.
+pub fn CleanedFile.save(self, review: Review, list: Destination) {
+  if list.network.is_at(@path) { fail IsNetwork {} }
+  if io.is_same_file(list.path, @path) { fail IsList {} }
+
+  text = render(@original, review)
+  if list.may_replace { io.save(@path, text) } else { io.save_new(@path, text) }
+}
 
 // `original` is the text that the review's network was read from.
 pub fn render(original: Str, review: Review) -> Text {

@@ -5,6 +5,7 @@ import io
 import system
 import unix { FileInfo }
 import user
+import ./cleaned_network { CleanedFile }
 import ./dialog
 import ./network { Network }
 import ./network_file
@@ -13,38 +14,47 @@ import ./review { Review }
 import ./session
 import ./snooping { Criteria, CriticalValue, Floor }
 
-// Saving the list is the only way that a file is changed. What the pager does is its own affair.
-claim never uses files except [files.read, Destination.save, user.any_pager]
+// Saving the list and the cleaned network are the only ways that a file is changed. What the pager
+// does is its own affair.
+claim never uses files except [files.read, Destination.save, CleanedFile.save, user.any_pager]
 
 // Finds the bad readings in a survey control network, one rejection at a time.
 data Options {
   network: cli.File,  // the points, angles and distances
   rejections: cli.File,  // where to save the rejections, as CSV
-  replace: Bool,  // save over REJECTIONS if it exists
+  clean: cli.File?,  // also save the cleaned network, as FILE
+  replace: Bool,  // save over REJECTIONS or FILE if it exists
   critical: CriticalValue = snooping.default_critical,  // propose normalized residuals above this
   floor: Floor = snooping.default_floor,  // test only observations with more redundancy than this
 }
 
-Options is cli.Cli { network as "NETWORK", rejections as "REJECTIONS" }
+Options is cli.Cli {
+  network as "NETWORK", rejections as "REJECTIONS", clean as "--clean FILE"
+}
 
 // The review can't begin, for the reason in the message.
 type CannotStart { message: Text }
 
-fn read_network(file: cli.File) -> Network {
+// Returns the file's text, and the network that it describes.
+fn read_network(file: cli.File) -> (Text, Network) {
   text = io.read_text(file.path()) catch e { fail CannotStart { message: "{e}" } }
-  network_file.parse(text) catch e { fail CannotStart { message: "line {e.line}: {e.message}" } }
+  survey = network_file.parse(text) catch e {
+    fail CannotStart { message: "line {e.line}: {e.message}" }
+  }
+
+  (text, survey)
 }
 
-fn check_folder(list: cli.File) {
-  path = list.path()
+fn check_folder(file: cli.File) {
+  path = file.path()
 
   // A path that ends in . or .. has no name, and can only be a folder.
   if path.name() is none or io.stat(path)?.kind is some(:folder) {
-    fail CannotStart { message: "{list} is a folder, and the list needs a file's name" }
+    fail CannotStart { message: "{file} is a folder, and the list needs a file's name" }
   }
 
   if not has_folder(path) {
-    fail CannotStart { message: "the folder for {list} is missing, or isn't a folder" }
+    fail CannotStart { message: "the folder for {file} is missing, or isn't a folder" }
   }
 }
 
@@ -65,6 +75,13 @@ fn has_folder(path: Path) -> Bool {
     and FileInfo.open_parent(target, :read) is not :failed(:missing | :not_folder)
 }
 
+fn check_may_save_over(file: cli.File, network: NetworkFile, may_replace: Bool) {
+  if network.is_at(file.path()) { fail CannotStart { message: "{IsNetwork {}}" } }
+  if io.exists(file.path()) and not may_replace {
+    fail CannotStart { message: "{file} exists. To save over it, pass --replace" }
+  }
+}
+
 // A name that can't be used is best refused before the engineer has done any work.
 fn choose_destination(options: Options) -> Destination {
   claim if succeeds {
@@ -82,15 +99,23 @@ fn choose_destination(options: Options) -> Destination {
       network: NetworkFile { path, opened: io.open(path) },
     }
 
-    if destination.is_network() { fail CannotStart { message: "{IsNetwork {}}" } }
-    if io.exists(destination.path) and not options.replace {
-      fail CannotStart { message: "{options.rejections} exists. To save over it, pass --replace" }
-    }
-
+    check_may_save_over(options.rejections, destination.network, options.replace)
     destination
   } catch io.Error(e) {
     fail CannotStart { message: "{e}" }
   }
+}
+
+fn choose_cleaned(options: Options, list: Destination, original: Str) -> CleanedFile? {
+  file = try options.clean
+  {
+    check_folder(file)
+    check_may_save_over(file, list.network, options.replace)
+  } catch io.Error(e) {
+    fail CannotStart { message: "{e}" }
+  }
+
+  CleanedFile { name: file.text(), path: file.path(), original }
 }
 
 fn report_error(exit_code: u8, message: Str) -> u8 {
@@ -99,19 +124,19 @@ fn report_error(exit_code: u8, message: Str) -> u8 {
 
 fn main() -> u8 {
   // The review is of the file that was named, by the engineer's own critical value and floor.
-  claim before session.run(review, _) {
+  claim before session.run(review, _, _) {
     any cli.read<Options>(_, _, _, _, _) returned options {
       review.criteria.critical == options.critical
         and review.criteria.floor == options.floor
         and review.steps.is_empty()
-        and any read_network(file) returned survey {
+        and any read_network(file) returned (_, survey) {
           identical(file, options.network) and identical(survey, review.survey)
         }
     }
   }
 
   // The list goes to the file that was named, and replaces one only if the engineer said so.
-  claim before session.run(_, destination) {
+  claim before session.run(_, destination, _) {
     any cli.read<Options>(_, _, _, _, _) returned options {
       destination.path == options.rejections.path()
         and destination.network.path == options.network.path()
@@ -119,7 +144,7 @@ fn main() -> u8 {
     }
   }
 
-  claim before session.run(_, destination) {
+  claim before session.run(_, destination, _) {
     any choose_destination(_) returned chosen { identical(chosen, destination) }
   }
 
@@ -129,16 +154,18 @@ fn main() -> u8 {
   claim if result == 2 { session.run never called }
 
   options = cli.read<Options>("blunder-review") catch e { return cli.report(e) }
-  survey = read_network(options.network) catch e { return report_error(2, e.message) }
+  (text, survey) = read_network(options.network) catch e { return report_error(2, e.message) }
   destination = choose_destination(options) catch e { return report_error(2, e.message) }
+  cleaned = choose_cleaned(options, destination, text) catch e { return report_error(2, e.message) }
   criteria = Criteria { critical: options.critical, floor: options.floor }
   var review = Review.new(survey, criteria) catch e { return report_error(2, e.explain(survey)) }
-  ending = dialog.shielded(() => session.run(edit review, destination)) catch lost {
+  ending = dialog.shielded(() => session.run(edit review, destination, cleaned)) catch lost {
     return report_error(1, "nothing was saved: {lost.cause}")
   }
 
   match ending {
     :saved | :quit => 0
+    :list_only(cause) => report_error(1, "the cleaned network wasn't saved: {cause}")
     :cut_short => report_error(1, "the input ended, and nothing was saved")
   }
 }

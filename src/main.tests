@@ -871,6 +871,122 @@ test "a rejected reading stays out, and a point that's no suspect can be set fre
   })
 }
 
+// The ticket's network. C has been disturbed, and the distance from A to P is a blunder.
+fn site_to_clean() -> Text {
+  site("""
+    361.706 454.304 363.115 349.883 322.359 542.866 243.909 564.035
+    47-36-48.9 66-48-14.7 46-14-50.8 37-13-51.6 210-42-20.0 169-43-13.1
+    """)
+    + "\n"
+}
+
+fn with_site(scene: fn()) {
+  with_tool(() => {
+    write_file("site.net", site_to_clean())
+    scene()
+  })
+}
+
+fn with_both_changes(network: Str) -> Text {
+  network.replace("fixed C", "point C").replace("distance A P", "# rejected: distance A P")
+}
+
+fn expect_both_faults_gone(cleaned: Str) {
+  again = run_command("{cleaned} second.csv", input: "q\n")
+  expect again.exit_code == 0 and again.stdout.starts_with("""
+    Observations: 13  Rejected: 0  Unknowns: 6
+    Degrees of freedom: 7  Sum of redundancy numbers: 7.000
+    Standard deviation of unit weight: 0.85
+    """)
+
+  expect again.stdout.ends_with("""
+    Point       East      North
+    A      1000.0000  1000.0000  fixed
+    B      1620.5000  1085.2500  fixed
+    C      1710.4030  1560.9022
+    D       905.8000  1480.6000  fixed
+    P      1215.3012  1290.7009
+    Q      1440.2006  1385.1000
+
+    Testing is complete: no tested observation is above 3.29.
+    [f]ixed points, [r]eport, [s]ave and finish, [q]uit?
+
+    """)
+}
+
+test "--clean saves the cleaned network too, and adds just one line to the output" with scenarios {
+  with_site(() => {
+    answers = "f\nC\nkerb relaid\ny\nwrong prism\ns\n"
+    plain = run_command("site.net plain.csv", input: answers).stdout
+    expect plain.ends_with("Saved 1 rejection and 1 freed point.\n")
+
+    name = each("clean.net", "./clean.net", "Ødegård,1=.net")
+    expect run_command("site.net out.csv --clean {name}", input: answers)
+      == CommandResult { stdout: "{plain}Saved the cleaned network as {name}.\n" }
+    expect read_file("out.csv") == read_file("plain.csv")
+    expect read_file(name.trim_prefix("./")) == with_both_changes(site_to_clean())
+    expect read_file("site.net") == site_to_clean()
+    expect_both_faults_gone(name)
+  })
+}
+
+test "the cleaned network keeps the file's layout, and has no trace of an undone step"
+    with scenarios {
+  network = "\u{feff}distance A P 361.706 3  # taped\r\n\r\n# fixed points\r\n"
+    + site_to_clean()
+      .trim_end()
+      .replace("distance A P 361.706 3\n", "")
+      .replace("fixed C 1710.460 1560.850", "  fixed C 1710.460 1560.850  # fixed in 2019")
+      .replace("\n", "\r\n")
+
+  with_tool(() => {
+    write_file("site.net", network)
+    write_file("final/site.net", "# last week\n")
+    answers = "y\n\nb\nf\nC\n\ny\n\nf\nB\n\nb\ns\n"
+    ended = run_command("site.net out.csv --clean final/site.net --replace", input: answers)
+    expect ended.exit_code == 0
+      and ended.stdout.ends_with(
+        "Saved 1 rejection and 1 freed point.\nSaved the cleaned network as final/site.net.\n"
+      )
+
+    expect read_file("final/site.net") == with_both_changes(network)
+    expect_both_faults_gone("final/site.net")
+  })
+}
+
+test "quitting or the end of the input writes neither file, and no steps give a plain copy"
+    with scenarios {
+  with_site(() => {
+    command = "site.net out.csv --clean clean.net"
+    expect run_command(command, input: "y\n\nq\ny\n").exit_code == 0
+    expect run_command(command, input: "y\n\n").exit_code == 1
+    expect read_file("out.csv") is none and read_file("clean.net") is none
+
+    ended = run_command(command, input: "n\ns\n")
+    expect ended.exit_code == 0
+      and ended.stdout.ends_with("Saved 0 rejections.\nSaved the cleaned network as clean.net.\n")
+    expect read_file("clean.net") == site_to_clean()
+  })
+}
+
+test "a name that the list can't have is refused for the cleaned network, in the same words"
+    with scenarios {
+  with_site(() => {
+    write_file("kept/old.net", "# last week\n")
+    expect run_command("site.net out.csv --clean kept/old.net", input: "s\n")
+      == cannot_start("kept/old.net exists. To save over it, pass --replace")
+
+    options = each("", "--replace")
+    for name in ["final/clean.net", "final/", "site.net/clean.net", "kept", ".", "./site.net"] {
+      refused = run_command("site.net out.csv --clean {name} {options}", input: "y\n\ns\n")
+      expect refused.exit_code == 2 and refused == run_command("site.net {name} {options}")
+    }
+
+    expect read_file("out.csv") is none and read_file("kept/old.net") == "# last week\n"
+    expect read_file("site.net") == site_to_clean()
+  })
+}
+
 // The plain model of a review: a rejection rubs a line out of the file, setting a point free writes
 // `point` for its `fixed`, and either starts afresh.
 data Finding { line: Int, normalized: F64, redundancy: F64 }

@@ -18,14 +18,19 @@ IsNetwork is Shown {
   fn text(self) -> LogLine { "the rejections can't be saved over the network" }
 }
 
-// The answer can change during a review, as files are moved and folders or links are made.
-pub fn Destination.is_network(self) -> Bool {
+// Says whether this path leads to the network's file. The answer can change during a review, as
+// files are moved and folders or links are made.
+pub fn NetworkFile.is_at(self, path: Path) -> Bool {
   claim if succeeds and not result {
-    any io.is_same_file(first, second) returned false { first == @network.path and second == @path }
+    any io.is_same_file(first, second) returned false { first == @path and second == path }
   }
 
-  if io.is_same_file(@network.path, @path) { return true }
-  io.stat(@path) is some(now) and now.is_same_file(@network.opened.stat())
+  if io.is_same_file(@path, path) { return true }
+  io.stat(path) is some(now) and now.is_same_file(@opened.stat())
+}
+
+pub spec fn is_not_network(network: NetworkFile, path: Path) -> Bool {
+  last NetworkFile.is_at(asked, at) returned false and identical(asked, network) and at == path
 }
 
 pub fn Destination.save(self, review: Review) {
@@ -33,16 +38,14 @@ pub fn Destination.save(self, review: Review) {
 
   // The only call that can replace a file is made after a fresh look at what that file is.
   claim never uses files except [files.read, io.save, io.save_new]
-  claim before io.save(path, _) {
-    path == @path and last Destination.is_network(self) returned false
-  }
+  claim before io.save(path, _) { path == @path and is_not_network(@network, path) }
 
   // Success means that this review's list has been written, and nothing else.
   claim before io.save(_, bytes) { is_list_of(review, bytes) }
   claim before io.save_new(path, bytes) { path == @path and is_list_of(review, bytes) }
   claim if succeeds { io.save returned _ or io.save_new returned _ }
 
-  if @is_network() { fail IsNetwork {} }
+  if @network.is_at(@path) { fail IsNetwork {} }
 
   // Without a byte-order mark, Excel garbles letters that aren't ASCII.
   text = "\u{feff}{render(review)}"

@@ -20,7 +20,7 @@ test "a name that comes to mean the network isn't saved to"
   io.save("site.net", "the network")
   network = NetworkFile { path: "site.net", opened: io.open("site.net") }
   destination = Destination { path: "list.csv", may_replace: true, network }
-  expect not destination.is_network()
+  expect not destination.network.is_at("list.csv")
 
   mishap = each(Mishap.all)
   match mishap {

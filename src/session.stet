@@ -2,6 +2,7 @@
 import io
 import printf
 import ./adjustment { Fit }
+import ./cleaned_network { CleanedFile }
 import ./control
 import ./dialog
 import ./rejection_list { Destination }
@@ -21,10 +22,11 @@ table Command | label: Str {
   quit        | "[q]uit"
 }
 
-// `cut_short` means that the input ended before the engineer chose to save or quit.
-pub type Ending = saved | quit | cut_short
+// `list_only` means that the list was saved, but the cleaned network couldn't be. `cut_short` means
+// that the input ended before the engineer chose to save or quit.
+pub type Ending = saved | list_only(cause: Text) | quit | cut_short
 
-pub fn run(edit review: Review, destination: Destination) -> Ending {
+pub fn run(edit review: Review, destination: Destination, cleaned: CleanedFile?) -> Ending {
   // Nothing is rejected unless the engineer's last command was yes.
   claim before Review.reject(_, _) { last read_command returned some(:yes) }
 
@@ -84,7 +86,7 @@ pub fn run(edit review: Review, destination: Destination) -> Ending {
         :fixed => offer_fixed_points(edit review)
         :back => go_back(edit review)
         :report => show_report(review)
-        :save => if save(review, destination) { return :saved }
+        :save => if save(review, destination) { return save_cleaned(review, destination, cleaned) }
         :quit => if confirm_quit(review) { return :quit }
       }
     }
@@ -341,6 +343,13 @@ fn save(review: Review, destination: Destination) -> Bool {
 
   Console.print("Saved {step_count(review)}.")
   true
+}
+
+fn save_cleaned(review: Review, list: Destination, cleaned: CleanedFile?) -> Ending {
+  file = cleaned else return :saved
+  file.save(review, list) catch e { return :list_only("{e}") }
+  Console.print("Saved the cleaned network as {file.name}.")
+  :saved
 }
 
 fn print_list(review: Review) {
