@@ -5,7 +5,7 @@ import io
 import system
 import unix { FileInfo }
 import user
-import ./cleaned_network { CleanedFile }
+import ./cleaned_network { CleanedFile, IsList }
 import ./dialog
 import ./network { Network }
 import ./network_file
@@ -111,11 +111,18 @@ fn choose_cleaned(options: Options, list: Destination, original: Str) -> Cleaned
   {
     check_folder(file)
     check_may_save_over(file, list.network, options.replace)
+    if is_one_place(list.path, file.path()) { fail CannotStart { message: "{IsList {}}" } }
   } catch io.Error(e) {
     fail CannotStart { message: "{e}" }
   }
 
   CleanedFile { name: file.text(), path: file.path(), original }
+}
+
+// Says whether saves to these paths would go to one file, which needn't be there yet.
+fn is_one_place(first: Path, second: Path) -> Bool {
+  (one, other) = (file_details.resolve_link(first), file_details.resolve_link(second))
+  io.is_within(one, other) and io.is_within(other, one)
 }
 
 fn report_error(exit_code: u8, message: Str) -> u8 {

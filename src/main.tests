@@ -987,6 +987,15 @@ test "a name that the list can't have is refused for the cleaned network, in the
   })
 }
 
+test "the list's own name is refused for the cleaned network" with scenarios {
+  with_site(() => {
+    command = "site.net out.csv --clean {each("out.csv", "./out.csv")} {each("", "--replace")}"
+    expect run_command(command, input: "s\n")
+      == cannot_start("the cleaned network can't be saved over the list")
+    expect read_file("out.csv") is none
+  })
+}
+
 // The plain model of a review: a rejection rubs a line out of the file, setting a point free writes
 // `point` for its `fixed`, and either starts afresh.
 data Finding { line: Int, normalized: F64, redundancy: F64 }
