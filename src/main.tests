@@ -996,21 +996,86 @@ test "the list's own name is refused for the cleaned network" with scenarios {
   })
 }
 
-// The plain model of a review: a rejection rubs a line out of the file, setting a point free writes
+fn after_first_rejection(network: Str) -> Text {
+  network.replace("angle Q P C", "# rejected: angle Q P C")
+}
+
+test "the cleaned network waits for the list, and is made from the text that was reviewed"
+    with scenarios {
+  with_site(() => {
+    review = start_command("site.net out.csv --clean clean.net")
+    review.type_text("y\n\n")
+    expect becomes_true(1s, () => review.stdout().contains("Step 2"))
+    write_file("site.net", "# edited since\n")
+    write_file("out.csv", "taken")
+
+    review.type_text("s\n")
+    expect becomes_true(1s, () => review.stderr().contains("That list wasn't saved"))
+    expect read_file("clean.net") is none and not review.stdout().contains("Saved")
+
+    scenarios.remove_file("out.csv")
+    review.type_text("s\n")
+    expect review.wait_for_exit(1s) == 0
+    expect read_file("clean.net") == after_first_rejection(site_to_clean())
+  })
+}
+
+test "of two reviews that clean to one name, the later saves just its list" with scenarios {
+  with_site(() => {
+    slow = start_command("site.net out.csv --clean clean.net")
+    slow.type_text("y\nmine\n")
+    expect becomes_true(1s, () => slow.stdout().contains("Step 2"))
+    expect run_command("site.net other.csv --clean clean.net", input: "s\n").exit_code == 0
+
+    slow.type_text("s\n")
+    expect slow.wait_for_exit(1s) == 1 and slow.stdout().ends_with("Saved 1 rejection.\n")
+    expect slow.stderr()
+      == "blunder-review: the cleaned network wasn't saved: \"clean.net\": it already exists\n"
+    expect (read_file("out.csv") else "").ends_with(": mine\n")
+    expect read_file("clean.net") == site_to_clean()
+  })
+}
+
+test "whatever fails, each file is whole, and the cleaned network is never ahead of the list"
+    with scenarios {
+  with_site(() => {
+    expect run_command("site.net plain.csv", input: "y\n\ns\n").exit_code == 0
+    write_file("out.csv", "old")
+    write_file("clean.net", "old")
+    ended = simulate(() => {
+      run_command("site.net out.csv --clean clean.net --replace", input: "y\n\ns\n")
+    })
+
+    has_list = read_file("out.csv") == read_file("plain.csv")
+    has_both = has_list and read_file("clean.net") == after_first_rejection(site_to_clean())
+    expect has_list or read_file("out.csv") == "old"
+    expect has_both or read_file("clean.net") == "old"
+    expect has_both or ended.exit_code != 0
+    expect read_file("site.net") == site_to_clean()
+  })
+}
+
+// The plain model of a review: a rejection makes its line a comment, setting a point free writes
 // `point` for its `fixed`, and either starts afresh.
 data Finding { line: Int, normalized: F64, redundancy: F64 }
 
 // A freed point has no finding.
 data Entry { line: Int, finding: Finding?, note: Text, was_declined: Bool = false }
 
-fn edited(file: Str, entries: [Entry]) -> Network {
+fn edited(file: Str, entries: [Entry]) -> Network { samples.network_of(edited_text(file, entries)) }
+
+fn edited_text(file: Str, entries: [Entry]) -> Text {
   var lines = file.lines().map(line => copy line)
   for entry in entries {
     at = entry.line - 1
-    lines[at] = if entry.finding is none { lines[at].replace("fixed", "point") } else { "" }
+    lines[at] = if entry.finding is none {
+      lines[at].replace("fixed", "point")
+    } else {
+      "# rejected: {lines[at]}"
+    }
   }
 
-  samples.network_of(lines.join("\n"))
+  lines.join("\n")
 }
 
 fn can_adjust(survey: Network) -> Bool {
@@ -1139,6 +1204,11 @@ fn check_against_model(file: Str, setting: Setting, actions: [Action]) {
     note = if entry.note.is_empty() { "" } else { ": {entry.note}" }
     expect row[7] == "largest normalized residual above {setting.critical}{note}"
   }
+
+  cleaning = run_command("bridge.net out.csv {options} --clean clean.net", input: "{answers}s\n")
+  expect cleaning
+    == CommandResult { stdout: "{ended.stdout}Saved the cleaned network as clean.net.\n" }
+  expect read_file("clean.net") == "{edited_text(file, entries)}\n"
 }
 
 test "the questions, the report and the list agree with a plain model" (

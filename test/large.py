@@ -60,7 +60,8 @@ with open("grid.net", "w") as file:
 
 # Among so many good observations, some would pass 3.29 by chance.
 command = [os.environ["PROGRAM"], "grid.net", "list.csv", "--critical", "6", "--replace"]
-run = subprocess.run(command, input="y\n\n" * 3 + "s\n", capture_output=True, text=True)
+cleaning = command + ["--clean", "clean.net"]
+run = subprocess.run(cleaning, input="y\n\n" * 3 + "s\n", capture_output=True, text=True)
 assert run.returncode == 0, run.stderr
 assert "Testing is complete" in run.stdout
 
@@ -70,6 +71,24 @@ assert f"Degrees of freedom: {freedom}  Sum of redundancy numbers: {freedom}.000
 with open("list.csv", encoding="utf-8-sig") as file:
     rejected = [lines[int(row["line"]) - 1] for row in csv.DictReader(file)]
 assert rejected == blunders, rejected
+
+
+def last_tables(output):
+    """Returns the rows of the last report, less the marks that only a review's steps leave."""
+    tables = output.split("Observations:")[-1].split("\n\n")[1:3]
+    rows = [row.removesuffix("freed").split() for table in tables for row in table.splitlines()]
+    return [row for row in rows if row[-1] != "rejected"]
+
+
+def check_cleaned(output, expected):
+    with open("clean.net") as file:
+        assert file.read() == expected
+    anew = [os.environ["PROGRAM"], "clean.net", "second.csv", "--critical", "6"]
+    again = subprocess.run(anew, input="q\n", capture_output=True, text=True)
+    assert len(last_tables(output)) > len(truth) and last_tables(again.stdout) == last_tables(output)
+
+
+check_cleaned(run.stdout, "\n".join("# rejected: " * (line in blunders) + line for line in lines))
 
 # With one corner set free, the grid can swing about the other.
 with open("grid.net", "w") as file:
@@ -93,7 +112,7 @@ with open("grid.net", "w") as file:
         print(kind, name(point), *control.get(name(point), (round(east), round(north))), file=file)
     readings = [line for line in lines if line.startswith(("distance", "angle"))]
     file.write("\n".join(line for line in readings if line not in blunders))
-run = subprocess.run(command, input=f"f\n{moved}\n\ns\n", capture_output=True, text=True)
+run = subprocess.run(cleaning, input=f"f\n{moved}\n\ns\n", capture_output=True, text=True)
 assert run.returncode == 0, run.stderr
 before, after = run.stdout.split("Your reason")
 scores = {row.split()[0]: row.split()[-2] for row in before.splitlines() if row.endswith("suspect")}
@@ -103,3 +122,6 @@ assert "Testing is complete" in after and "may be wrong" not in after
 with open("list.csv", encoding="utf-8-sig") as file:
     [row] = csv.DictReader(file)
 assert row["reason"] == "set free" and 85 < float(row["residual"]) < 115, row
+
+with open("grid.net") as file:
+    check_cleaned(run.stdout, file.read().replace(f"fixed {moved} ", f"point {moved} "))

@@ -71,6 +71,26 @@ answer_around 'cp site.net edited; mv edited site.net; echo old > later.csv' \
   | expect_exit 0 "$PROGRAM" site.net later.csv --replace
 expect_text later.csv 'above 3.29: wrong prism'
 
+# The list is saved, but the cleaned network can't be after this change to the folder.
+clean_after() {
+  rm -f list.csv clean.net
+  cp bridge.net site.net
+  : > out
+  answer_around "$1" | expect_exit 1 "$PROGRAM" site.net list.csv --clean "$2" --replace
+  expect_text out 'Saved 1 rejection.'
+  expect_text err "the cleaned network wasn't saved: $3"
+  expect_text list.csv 'above 3.29: wrong prism'
+}
+
+clean_after 'ln -s site.net clean.net' clean.net "the rejections can't be saved over the network"
+cmp bridge.net site.net
+clean_after 'mv site.net clean.net' clean.net "the rejections can't be saved over the network"
+cmp bridge.net clean.net
+clean_after 'ln -s list.csv clean.net' clean.net "the cleaned network can't be saved over the list"
+clean_after 'ln -s clean.net list.csv' clean.net "the cleaned network can't be saved over the list"
+mkdir final
+clean_after 'rmdir final' final/clean.net '"final/clean.net": no such file or folder'
+
 expect_exit 2 "$PROGRAM" missing list.csv
 expect_text err 'no such file or folder'
 
