@@ -37,6 +37,13 @@ type CannotStart { message: Text }
 
 // Returns the file's text, and the network that it describes.
 fn read_network(file: cli.File) -> (Text, Network) {
+  claim if succeeds {
+    (any io.read_text(path, _) returned text { path == file.path() and text == result.0 })
+      and any network_file.parse(text) returned survey {
+        text == result.0 and identical(survey, result.1)
+      }
+  }
+
   text = io.read_text(file.path()) catch e { fail CannotStart { message: "{e}" } }
   survey = network_file.parse(text) catch e {
     fail CannotStart { message: "line {e.line}: {e.message}" }
@@ -107,6 +114,8 @@ fn choose_destination(options: Options) -> Destination {
 }
 
 fn choose_cleaned(options: Options, list: Destination, original: Str) -> CleanedFile? {
+  claim if succeeds { is_as_asked(result, options, original) }
+
   file = try options.clean
   {
     check_folder(file)
@@ -117,6 +126,11 @@ fn choose_cleaned(options: Options, list: Destination, original: Str) -> Cleaned
   }
 
   CleanedFile { name: file.text(), path: file.path(), original }
+}
+
+spec fn is_as_asked(cleaned: CleanedFile?, options: Options, original: Str) -> Bool {
+  named = options.clean else return cleaned is none
+  cleaned is some(file) and file.path == named.path() and file.original == original
 }
 
 // Says whether saves to these paths would go to one file, which needn't be there yet.
@@ -153,6 +167,15 @@ fn main() -> u8 {
 
   claim before session.run(_, destination, _) {
     any choose_destination(_) returned chosen { identical(chosen, destination) }
+  }
+
+  // There's a cleaned network just if one was named, and it's made from the text that's reviewed.
+  claim before session.run(review, _, cleaned) {
+    any cli.read<Options>(_, _, _, _, _) returned options {
+      any read_network(_) returned (text, survey) {
+        identical(survey, review.survey) and is_as_asked(cleaned, options, text)
+      }
+    }
   }
 
   // A review that's refused at the start changes no file, and doesn't even make one to try the

@@ -58,7 +58,8 @@ pub fn run(edit review: Review, destination: Destination, cleaned: CleanedFile?)
     last ask_command(shown) returned some(:back) and identical(shown, undoing)
   }
 
-  claim if succeeds and result is :saved { Destination.save returned _ }
+  claim if succeeds and result is :saved | :list_only(_) { Destination.save returned _ }
+  claim if succeeds and result is :saved { cleaned is none or CleanedFile.save returned _ }
 
   // What's saved is the state that the engineer was looking at, and it goes where they asked.
   claim before Destination.save(to, saving) {
@@ -66,6 +67,16 @@ pub fn run(edit review: Review, destination: Destination, cleaned: CleanedFile?)
       and last ask_command(shown) returned some(:save)
       and identical(shown, saving)
   }
+
+  // The cleaned network is saved only once the list has been, and is of the same state.
+  claim before CleanedFile.save(file, cleaning, list) {
+    identical(some(file), cleaned)
+      and last Destination.save(to, saved) returned _
+      and identical(to, list)
+      and identical(saved, cleaning)
+  }
+
+  claim if fails or result is :quit | :cut_short { CleanedFile.save never called }
 
   // Quitting drops no step unless the engineer has just agreed to that.
   claim if succeeds and result is :quit {
