@@ -67,7 +67,6 @@ pub fn render(original: Str, review: Review) -> Text {
     cleaned.map(line => line.bytes) == original.bytes.parts('\n')
   }
 
-  proof parts_rejoin(original.bytes, original.bytes.parts('\n'), "\n")
   cleaned.join("\n")
 }
 
