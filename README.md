@@ -4,7 +4,8 @@ Finds the bad readings in a survey control network of angles and distances. It a
 by least squares, and pages a report of every observation's residual, normalized residual and
 redundancy number. Then it proposes the worst observation for rejection. If you confirm, it adjusts
 again and proposes the next. It also tests the fixed points, and lets you set a wrong one free. At the
-end it saves the rejections and the freed points, with their reasons, as CSV.
+end it saves the rejections and the freed points, with their reasons, as CSV, and if you ask, the
+cleaned network.
 
     stet build
     tmp/main examples/bridge.net rejections.csv
@@ -23,17 +24,18 @@ After the report, it asks:
 | `f` | Shows the test of the fixed points, and lets you set one free. It needs three or more of them |
 | `b` | Goes back a step, undoing a `y`, an `n` or the freeing of a point |
 | `r` | Shows the report again |
-| `s` | Saves the list and finishes |
+| `s` | Saves the list, and with `--clean` the cleaned network, and finishes |
 | `q` | Finishes without saving |
 
 Answers can be piped in too, one on each line:
 
     printf 'y\nwrong prism\ny\n\ns\n' | tmp/main examples/bridge.net rejections.csv --replace
 
-`--critical N` sets the critical value (3.29), `--floor N` the redundancy floor (0.01), and
-`--replace` allows saving over an existing list. The pager is `$PAGER`, or else `less`. The exit code
-is 0 after `s` or `q`, 1 if the input ends before either, and 2 if the review can't begin. It
-can't if the list's folder is missing or isn't a folder, or if the list's own name is a folder.
+`--critical N` sets the critical value (3.29), and `--floor N` the redundancy floor (0.01).
+`--clean FILE` saves the cleaned network too, and `--replace` allows saving over an existing list or
+FILE. The pager is `$PAGER`, or else `less`. The exit code is 0 after `s` or `q`, 1 if the input ends
+before either or FILE can't be saved, and 2 if the review can't begin. It can't if the folder for the
+list or FILE is missing or isn't a folder, or if either's own name is a folder.
 
 ## The network file
 
@@ -102,15 +104,32 @@ The list gets a row with the file's coordinates, and the shift's length and the 
 
     1,3,fixed C 1710.4600 1560.8500,72.6,mm,18.81,,set free: kerb relaid
 
+## The cleaned network
+
+With `--clean FILE`, `s` saves the list and then FILE. That's the network's text as it was read at the
+start, byte for byte, except that a freed point's `fixed` becomes `point`, and a rejected reading's
+line is made a comment:
+
+    point C 1710.460 1560.850
+    # rejected: distance A P 361.706 3
+
+So the list's line numbers fit both files, and a new review of FILE begins with the residuals and
+coordinates of your last report. FILE can't be the network itself or the list, even with `--replace`.
+
+If the list can't be saved, FILE isn't written and the review goes on. If the list is saved but FILE
+can't be, the cause is given and the review ends with exit code 1.
+
 ## Limits
 
+- A fixed point that's kilometres out can get the review refused at the start, with a reading blamed.
 - Two fixed points can't be tested, so an error in either can only show up as bad readings.
 - A bad reading can make a good fixed point suspect, above all in a traverse. So can a wrong fixed
   point nearby, so compare the scores.
 - Testing takes time for each fixed point. With 30 among 10,000 points, a step takes up to about half
   as long again as it would untested. With 1,000 in a grid of that size, it takes a few seconds.
 - `--replace` saves through a link, to the file that it leads to. So another program that makes the
-  list's name a link to the network, at the instant of the save, can destroy the network.
+  list's name or FILE a link to the network, at the instant of the save, can destroy the network. A
+  link from FILE to the list can destroy the list in the same way.
 - An adjustment has converged when its last step changes the readings by at most 0.01 standard
   deviations, and its residuals are as near to those of its coordinates. Beside a gross blunder, the
   limit is about a ten-thousandth of that blunder. So beside one of about 3 km or more, a point that
@@ -148,20 +167,27 @@ The list gets a row with the file's coordinates, and the shift's length and the 
 - The list that's saved is of the state in which you chose `s`. It has one row for each observation
   that's out of the adjustment, one for each freed point and no other, with its line and the reason
   that you gave for it. The row's other cells, and the CSV's quoting, are only tested.
-- Apart from what your pager does, saving the list is the only way that a file is changed. It replaces
-  a file only with `--replace`. A review that's refused at the start, with exit code 2, only reads.
+- The cleaned network is saved only after the list has been, from the same state and the text that
+  was reviewed. It has as many lines as that text, and a line differs just if the list gives its
+  number. With no steps it's a plain copy. That those numbers are the right lines of the file, and
+  what each such line becomes, are only tested.
+- Apart from what your pager does, saving the list and the cleaned network are the only ways that a
+  file is changed. They replace a file only with `--replace`. A review that's refused at the start,
+  with exit code 2, only reads.
 
 **Checked as it runs,** and it's proved that these checks can't be skipped:
 - At every adjustment, the redundancy numbers sum to the degrees of freedom, within 0.0005, and the
   iteration has converged. If not, the network or the step is refused. Adding up the numbers and
   measuring the convergence are only tested.
 - Just before it replaces a file, it asks the system whether that's the network file, by any name or
-  link, and if so it doesn't save. Another program could still swap the two during the save itself.
+  link, and if so it doesn't save. Before it replaces FILE, it also asks whether that's the list.
+  Another program could still swap the two during the save itself.
 
 **Only tested:** reading the file and your answers; the least-squares arithmetic, including a fixed
 point's shift and score and whether it's untested; that a sound network, step or save is accepted, and
 an undetermined network or a missing folder refused; that a network file which is renamed during the
-review isn't saved over; and the rest of what the report and the prompts say, including the critical
-value that they print. Whole reviews are compared with a plain model, which rubs each rejected line out
-of the file, writes `point` for each freed `fixed`, and adjusts afresh. The warnings are compared with
-another, and the shifts with a third.
+review isn't saved over; that a new review of the cleaned network begins with the last report's
+residuals and coordinates, to the last bit; and the rest of what the report and the prompts say,
+including the critical value that they print. Whole reviews are compared with a plain model, which
+makes each rejected line a comment, writes `point` for each freed `fixed`, and adjusts afresh. The
+warnings are compared with another, and the shifts with a third.
