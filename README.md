@@ -137,7 +137,8 @@ can't be, the cause is given and the review ends with exit code 1.
 
 ## How far to trust it
 
-**Proved,** taking the adjustment's numbers as they come:
+**Proved.** These rules say what's done with the residuals, redundancy numbers and scores. Working out
+those numbers is only tested.
 - The proposal has the largest normalized residual, ignoring sign, of the observations whose
   redundancy exceeds the floor, and it's above the critical value. If there is such an observation,
   one is proposed, unless you've just declined it.
@@ -148,40 +149,44 @@ can't be, the cause is given and the review ends with exit code 1.
   puts none back, and a rejection frees no point. In every adjustment, at least two points are still
   fixed, and each of those has exactly the file's coordinates. That the solver holds them, and the
   marks in the report, are only tested.
-- A fixed point is suspect just when its score meets the rule above, and each suspect's line is
-  printed before the choices. The order of those lines, and the table, are only tested.
+- A fixed point is suspect just when its score meets the rule under "Fixed points", and each suspect
+  gets its warning before the choices. That no other point gets one, the warnings' order and the
+  table are only tested.
 - No adjustment has fewer observations than unknowns, counting each observation once and two
   unknowns for each new or freed point. A step is refused only if the adjustment after it fails, and a
   refused step changes nothing.
 - Going back restores exactly the state before the step.
-- The review uses your critical value and floor. Testing is never called complete while an outlier
-  is left above that floor, and the count of untested observations has all that don't exceed it.
-- The observations that the test can't tell from the proposal are all found, even untested ones:
-  they're those whose normalized residual is within 0.1% of its own. Printing the smaller ones
-  is only tested.
+- The review uses your critical value and floor. Testing is never called complete while a tested
+  observation is above the critical value. When it's complete, you're told how many were untested,
+  if any were.
 - Any other observation whose normalized residual is at least as large as the proposal's, ignoring
-  sign, is named in the question. The rest of what the warnings say is only tested, and so is the
-  choice of a reading to check.
+  sign, is named in the question, even if it's untested. Those that are up to 0.1% smaller are all
+  found too, but naming them is only tested. So are the rest of the warnings' words, and the choice
+  of a reading to check.
 - `q` drops rejections or freed points only if you then answer `y` or `yes`. If your input ends or
-  breaks instead, they're printed. The text that's printed, and Ctrl-C, are only tested.
+  breaks instead, they're printed. The text that's printed, and Ctrl-C, are only tested. This doesn't
+  cover killing the program: Ctrl-\ during a readjustment loses your steps without printing them.
 - The list that's saved is of the state in which you chose `s`. It has one row for each observation
   that's out of the adjustment, one for each freed point and no other, with its line and the reason
   that you gave for it. The row's other cells, and the CSV's quoting, are only tested.
 - The cleaned network is saved only after the list has been, from the same state and the text that
   was reviewed. It has as many lines as that text, and a line differs just if the list gives its
-  number. With no steps it's a plain copy. That those numbers are the right lines of the file, and
-  what each such line becomes, are only tested.
+  number. With no steps it's a plain copy. What a changed line becomes is only tested.
 - Apart from what your pager does, saving the list and the cleaned network are the only ways that a
   file is changed. They replace a file only with `--replace`. A review that's refused at the start,
   with exit code 2, only reads.
 
+In all of these, an observation's or a point's line is the number that it got when the file was read.
+That it's the right line of the file is only tested.
+
 **Checked as it runs,** and it's proved that these checks can't be skipped:
 - At every adjustment, the redundancy numbers sum to the degrees of freedom, within 0.0005, and the
   iteration has converged. If not, the network or the step is refused. Adding up the numbers and
-  measuring the convergence are only tested.
+  measuring the convergence are only tested. Converging doesn't show that the coordinates are right:
+  from a rough start, a point can settle in the wrong place and make good readings look bad.
 - Just before it replaces a file, it asks the system whether that's the network file, by any name or
   link, and if so it doesn't save. Before it replaces FILE, it also asks whether that's the list.
-  Another program could still swap the two during the save itself.
+  Another program could still change a link between that check and the save (see "Limits").
 
 **Only tested:** reading the file and your answers; the least-squares arithmetic, including a fixed
 point's shift and score and whether it's untested; that a sound network, step or save is accepted, and
