@@ -85,3 +85,81 @@ These follow from limits that README.md or NOTES.md names, or look deliberate. I
   program switching the list's link to and from the network without pause, it did in 5 of 200 runs.
 - **One byte that isn't UTF-8 refuses the file,** even in a comment, such as a `°` in Windows-1252. The
   message doesn't give the line.
+
+## 2027-01-07, at 141d799
+
+### What I tried
+
+I looked where the review above didn't, and didn't try its bugs again.
+
+- Sound networks of up to 22,500 points in other shapes: street traverses, detail surveys, monitoring
+  from a ring of stations, sights to shared landmarks, and a few long lines across a local network.
+- 4,000 generated traverses and meshes, with short legs, side shots and blunders of up to 10 m or 10°.
+  I ran them again shuffled, on grid coordinates in the millions and with closer approximations, and
+  the residuals agreed. Two were refused as undetermined, and an exact rank confirmed both. Ten
+  traverses had a step refused, as in the limit above on gross blunders. I also put one fixed point
+  0.1 to 100 m out in 1,100 networks.
+- Options in any order, odd values and file names, stray line ends and marks, repeated readings,
+  reasons that look like formulas, and a second review of a cleaned network.
+- On a terminal: a small screen, `more`, a missing pager, Ctrl-C in the pager, and typing ahead.
+
+I found no proposal that breaks the spec's rule, and no wrong list or cleaned network.
+
+### Bugs
+
+**1. A few long distances make a large, sound network take minutes at every step.** Take grid.net from
+the first bug above, without the slip, and append what this prints. It's 24 correct distances from one
+station, of 6 to 17 km, on top of 39,402 readings.
+
+    for i in range(10, 100, 20):
+        for j in range(10, 100, 20):
+            d = 300 * ((i-50)**2 + (j-50)**2) ** 0.5
+            if d: print(f"distance P50_50 P{i}_{j} {d:.4f} 10")
+
+Then run `echo q | tmp/main grid.net list.csv`.
+
+- Right: the report within seconds. Tying a local network together with long lines is ordinary
+  practice, and README.md speaks of networks of this size. It takes 1.5 s without the 24 lines, and
+  1.9 s with them if P50_50 is `fixed`, which is only two unknowns fewer.
+- Seen: nothing is printed for **183 s**, and then the report comes. Memory goes from 118 to 425 MB.
+  There's no blunder and the adjustment converges, so this isn't the first bug above. With line 25102
+  made 50 mm too long, the proposal came after 246 s, and rejecting it took another 203 s.
+- Other shapes do it too. These were run three at a time. A primary network of 56 distances over the
+  same grid, between every 20th point, took 110 s. With 85 over a grid of 22,500 points, I stopped it
+  at 280 s (10 s without them). One angle from each station to one of 30 landmarks took 25 s at 10,000
+  points. At 3,600 points, 24 long distances take it from 0.3 s to 6 s.
+
+### For the owner to decide
+
+These follow from limits that README.md or NOTES.md names, or could be deliberate. I saw each one.
+
+- **A fixed point needn't be kilometres out to get the review refused.** README.md and the ticket give
+  the limit as kilometres. It happened in 88 of 284 networks with a point 100 m out, and in 26 of 287
+  with one 10 m out, nearly all of those beside a leg of 8 m. Below, C's east should be 150. The
+  message blames line 12, a good angle, and says nothing of fixed points.
+
+      fixed A 0 -200
+      fixed B 0 0
+      point P 100 0
+      point Q 100 100
+      fixed C 50 100
+      fixed D 150 300
+      distance B P 100 3
+      distance P Q 100 3
+      distance Q C 50 3
+      angle B A P 270-00-00 2
+      angle P B Q 90-00-00 2
+      angle Q P C 270-00-00 2
+      angle C Q D 90-00-00 2
+
+- **You can be asked to confirm a proposal that isn't on the screen.** In a straight traverse of 25
+  legs between two fixed points, with one distance 100 mm out, 24 lines of "The test can't tell it
+  from …" follow the proposal, unpaged. On a screen of 24 rows, every reading in view is one that `y`
+  won't reject. With `> log`, only the choices are shown, and `y` still rejects.
+- **Holding an angle with a tiny sigma can get a sound network called undetermined.** Take a straight
+  open traverse of 30 points, T0 to T29, 100 m apart, with the first two fixed and sigmas of 3 mm and
+  2". Give the last angle a sigma of 0.001, and "the observations don't determine point T28". With
+  0.01 it's accepted. The message sends the engineer looking for a missing reading.
+- **A network that's edited during the review gets no warning.** I added a line at its top before `s`.
+  The list then said line 16, which had become a good distance. The cleaned network is made from the
+  old text, as the ticket asks, so it lacks the edit.
