@@ -1,0 +1,55 @@
+"""The reviews' grid of 10,000 points, and timed runs, for the scripts that test the waits."""
+import math
+import os
+import resource
+import signal
+import subprocess
+
+SIDE = 100
+STATIONS = [(i, j) for i in range(SIDE) for j in range(SIDE)]
+
+
+def name(station):
+    return "P%d_%d" % station
+
+
+def plain_grid():
+    lines = []
+    for i, j in STATIONS:
+        is_corner = i in (0, SIDE - 1) and j in (0, SIDE - 1)
+        lines.append(f"{'fixed' if is_corner else 'point'} P{i}_{j} {300 * i} {300 * j}")
+        for a, b, metres in (i + 1, j, 300), (i, j + 1, 300), (i + 1, j + 1, 424.2641):
+            if max(a, b) < SIDE:
+                lines.append(f"distance P{i}_{j} P{a}_{b} {metres} 2")
+        if max(i, j) < SIDE - 1:
+            lines.append(f"angle P{i}_{j} P{i}_{j + 1} P{i + 1}_{j} 90-00-00 2")
+    return lines
+
+
+def processor_seconds():
+    """The scripts run side by side, so the clock would also count the others' work."""
+    usage = resource.getrusage(resource.RUSAGE_CHILDREN)
+    return usage.ru_utime + usage.ru_stime
+
+
+def review(lines, answers="q\n", seconds=300):
+    with open("grid.net", "w") as file:
+        file.write("\n".join(lines))
+
+    def set_limits():
+        resource.setrlimit(resource.RLIMIT_CORE, (0, 0))
+        resource.setrlimit(resource.RLIMIT_CPU, (math.ceil(seconds), math.ceil(seconds)))
+
+    before = processor_seconds()
+    command = [os.environ["PROGRAM"], "grid.net", "list.csv"]
+    run = subprocess.run(command, input=answers, capture_output=True, text=True, preexec_fn=set_limits)
+    run.seconds = processor_seconds() - before
+    assert run.returncode != -signal.SIGKILL and run.seconds < seconds, f"it took over {seconds:.1f} s"
+    return run
+
+
+def longest_wait():
+    """Returns ten times as long as the plain grid takes."""
+    run = review(plain_grid())
+    assert run.returncode == 0, run.stderr
+    return 10 * run.seconds
