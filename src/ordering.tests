@@ -72,3 +72,68 @@ test "the matrix grows only in step with the number of targets at each station" 
   order = free_points(points_where(List.filled(names.size, false)), distances(pairs))
   expect total_reach(order, pairs) <= 10 * names.size
 }
+
+const side = 50
+
+// Returns a grid's points and its lines, which go east, north and north-east. `names` has each
+// point's index, row by row, and any that are left over are landmarks.
+fn grid(names: [Size], edit rng: random.Rng) -> (List<Point>, List<(Size, Size)>) {
+  var points = points_where(List.filled(names.size, false)), pairs = List<(Size, Size)>()
+  for k, name in names {
+    (row, column) = (k / side, k % side)
+    if row >= side {
+      points[name].position = Position { east: 200.0 * rng.normal(), north: 200.0 * rng.normal() }
+      continue
+    }
+
+    points[name].position = Position { east: F64(column) + 0.2 * rng.float(), north: F64(row) }
+    for (up, along) in [(0, 1), (1, 0), (1, 1)] {
+      if max(row + up, column + along) < side { pairs.push((name, names[k + up * side + along])) }
+    }
+  }
+
+  (points, pairs)
+}
+
+// A point's rows of the matrix reach back to its earliest neighbor. The solver's time for a column
+// goes by the square of the number of rows that reach it.
+fn solving_time(order: [Size], pairs: [(Size, Size)]) -> Int {
+  var place = List.filled(order.size, 0), earliest = List.filled_by(order.size, k => k)
+  for k, point in order { place[point] = k }
+  for (from, to) in pairs {
+    later = max(place[from], place[to])
+    earliest[later] = min(earliest[later], min(place[from], place[to]))
+  }
+
+  var rows = List.filled(order.size, 0)
+  for k, first in earliest {
+    for column in first..k { rows[column] += 1 }
+  }
+
+  rows.sum(count => count * count)
+}
+
+test "a few long lines or landmarks add little to a grid's time, wherever they are" (seed: u64) {
+  var rng = random.new(seed), names = List<Size>.filled_by(side * side + rng.below(11), i => i)
+  rng.shuffle(edit names)
+  (points, short) = grid(names, edit rng)
+  (stations, landmarks) = (names[..side * side], names[side * side..])
+
+  // With few ends to choose from, the lines make stars and primary networks.
+  var ends = copy stations, pairs = copy short
+  rng.shuffle(edit ends)
+  ends.truncate(2 + rng.below(40))
+  for _ in 0..rng.below(60) {
+    pairs.push((ends[rng.below(ends.size)], ends[rng.below(ends.size)]))
+  }
+
+  for station in stations {
+    if rng.choice(landmarks) is some(landmark) { pairs.push((station, landmark)) }
+  }
+
+  order = free_points(points, distances(pairs))
+  expect order.sorted() == names.sorted()
+
+  // Taken row by row, the plain grid has about `side` rows in each column.
+  expect solving_time(order, pairs) < 2 * side.pow(4)
+}
