@@ -7,7 +7,13 @@ import math
 // A pivot this small, beside its row's scale, can't be told from rounding error.
 const smallest_pivot = 1e-11
 
+// It's quicker to work through this many zeros than to go round them.
+const widest_gap = 64
+
 type Row { first: Size, entries: List<F64> }
+
+// The indexes from `from` up to `to`, which isn't one of them.
+type Span { from: Size, to: Size }
 
 pub type Matrix { rows: List<Row> }
 
@@ -123,10 +129,18 @@ pub fn Factor.partial_inverse(self) -> Matrix {
       product[i] = 0.0
     }
 
+    spans = spans_of(below, j + 1)
     for i in below {
-      finished = rows[i].between(j + 1, i)
-      product[i] += math.dot(finished, column[j + 1..i]) + rows[i].at(i) * column[i]
-      add_multiple(edit product[j + 1..i], column[i], finished)
+      var sum = rows[i].at(i) * column[i]
+      for span in spans {
+        if span.from >= i { break }
+        (from, to) = (span.from, min(span.to, i))
+        finished = rows[i].between(from, to)
+        sum += math.dot(finished, column[from..to])
+        add_multiple(edit product[from..to], column[i], finished)
+      }
+
+      product[i] += sum
     }
 
     var diagonal = 1.0 / (root * root)
@@ -143,4 +157,16 @@ pub fn Factor.partial_inverse(self) -> Matrix {
   }
 
   Matrix { rows }
+}
+
+// Covers the rows in `below`, which has the last first, with spans that leave out the wide gaps.
+// The column is zero there, and a row that reaches far back would otherwise cost its whole length.
+fn spans_of(below: [Size], start: Size) -> List<Span> {
+  var spans: List<Span> = [Span { from: start, to: start }]
+  for i in reverse below {
+    if i - spans[spans.size - 1].to > widest_gap { spans.push(Span { from: i, to: i }) }
+    spans[spans.size - 1].to = i + 1
+  }
+
+  spans
 }

@@ -5,7 +5,11 @@ fn random_matrix(size: Size, seed: u64) -> (Matrix, List<List<F64>>) {
   var rng = random.new(seed)
   var first_columns = List<Size>()
   for i in 0..size { first_columns.push(rng.below(i + 1)) }
+  fill_envelope(first_columns, edit rng)
+}
 
+fn fill_envelope(first_columns: [Size], edit rng: random.Rng) -> (Matrix, List<List<F64>>) {
+  size = first_columns.size
   var matrix = Matrix.new(first_columns), full = List.filled(size, List.filled(size, 0.0))
   for i, first in first_columns {
     for j in first..=i {
@@ -28,14 +32,28 @@ test "a solution satisfies its equations" (size: SmallSize, seed: u64) {
   for i, row in full { expect math.dot(row, x).is_near(right_side[i], 1e-12) }
 }
 
-test "the partial inverse agrees with solving for each column" (size: SmallSize, seed: u64) {
-  (matrix, _) = random_matrix(size, seed)
+fn check_partial_inverse(matrix: Matrix) {
+  size = matrix.rows.size
   factor = matrix.factor(List.filled(size, 1.0))
   inverse = factor.partial_inverse()
   for i, row in matrix.rows {
     column = factor.solve(List.filled_by(size, j => if j == i { 1.0 } else { 0.0 }))
     for j in row.first..=i { expect inverse.at(j, i).is_near(column[j], 1e-12) }
   }
+}
+
+test "the partial inverse agrees with solving for each column" (size: SmallSize, seed: u64) {
+  check_partial_inverse(random_matrix(size, seed).0)
+}
+
+test "it agrees when a few rows of a narrow band reach far back" (seed: u64) {
+  var rng = random.new(seed), first_columns = List<Size>()
+  for i in 0..5 * widest_gap {
+    reach = if rng.below(widest_gap) == 0 { i } else { min(i, 4) }
+    first_columns.push(i - rng.below(reach + 1))
+  }
+
+  check_partial_inverse(fill_envelope(first_columns, edit rng).0)
 }
 
 test "a row that depends on an earlier one is named" {
