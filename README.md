@@ -127,6 +127,8 @@ can't be, the cause is given and the review ends with exit code 1.
   point nearby, so compare the scores.
 - Testing takes time for each fixed point. With 30 among 10,000 points, a step takes up to about half
   as long again as it would untested. With 1,000 in a grid of that size, it takes a few seconds.
+- Long lines across a large network take time too. In that grid, 100 long distances or sights to 30
+  landmarks make a step about twice as long, and 300 long distances at random about ten times.
 - `--replace` saves through a link, to the file that it leads to. So another program that makes the
   list's name or FILE a link to the network, at the instant of the save, can destroy the network. A
   link from FILE to the list can destroy the list in the same way.

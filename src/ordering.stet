@@ -1,7 +1,14 @@
 // Numbers the points so that the envelope of the normal matrix is small, whatever their order in
 // the file. This is Sloan's method: it sweeps across the network and keeps the front short. The
 // front is the points that aren't numbered yet, but share an observation with one that is.
-import ./network { Observation, Point }
+//
+// A long line is a short cut, which opens a second front wherever it leads. So the sweep is also
+// tried with one end of each such line set aside, and the cheapest order is kept.
+import ./geometry
+import ./network { Observation, Point, small_network }
+
+// With a front of this many points, a search for a better order costs about as much as it saves.
+const short_front = 40
 
 type Node {
   neighbors: Set<Size>,  // The new points that share an observation with it, and itself.
@@ -12,11 +19,89 @@ type Node {
 
 type Stage = ahead | in_front | numbered
 
+type Line { from: Size, to: Size, metres: F64 }
+
 // Returns each point that isn't fixed, once.
 pub fn free_points(points: [Point], observations: [Observation]) -> List<Size> {
-  var nodes = nodes_of(points, observations), order = List<Size>()
+  links = links_of(points, observations)
+  var best = order_around(Set(), points, links), least = work(best, links)
+  if best.size <= small_network or least <= best.size * short_front.pow(2) { return best }
+
+  for ends in ends_of_long_lines(points, links) {
+    order = order_around(ends, points, links)
+    needed = work(order, links)
+    if needed < least { (best, least) = (order, needed) }
+  }
+
+  best
+}
+
+// Returns each point's `neighbors`.
+fn links_of(points: [Point], observations: [Observation]) -> List<Set<Size>> {
+  var links = List.filled_by(points.size, i => Set<Size>.of([i]))
+  for observation in observations {
+    ends = observation.measurement.points().filter(end => not points[end].is_fixed)
+    for end in ends { links[end].extend(ends) }
+  }
+
+  links
+}
+
+// Adds up the square of the front's size at each point, which is what the time to solve goes by.
+fn work(order: [Size], links: [Set<Size>]) -> Int {
+  var reached = List.filled(links.size, false), front = 0, total = 0
+  for point in order {
+    for neighbor in links[point] {
+      if not replace(edit reached[neighbor], true) { front += 1 }
+    }
+
+    front -= 1
+    total += front * front
+  }
+
+  total
+}
+
+// Returns the sets of points to try setting aside. Each has an end of every line above some length,
+// which halves from one to the next. Once that takes a tenth of the points, the lines are ordinary.
+fn ends_of_long_lines(points: [Point], links: [Set<Size>]) -> List<Set<Size>> {
+  var lines = List<Line>()
+  for from, neighbors in links {
+    for to in neighbors {
+      if to <= from { continue }
+      metres = geometry.length(points[from].position, points[to].position)
+      lines.push(Line { from, to, metres })
+    }
+  }
+
+  lines.sort_by(line => -line.metres)
+  var choices = List<Set<Size>>(), ends = Set<Size>(), limit = F64.infinity()
+  for line in lines {
+    if ends.has(line.from) or ends.has(line.to) { continue }
+    if line.metres < limit {
+      if not ends.is_empty() { choices.push(ends) }
+      limit = line.metres / 2.0
+    }
+
+    // The busier end, such as a landmark, is likely to account for other long lines too.
+    ends.add(if links[line.from].size > links[line.to].size { line.from } else { line.to })
+    if ends.size > points.size / 10 { return choices }
+  }
+
+  choices + [ends]
+}
+
+// Sweeps the network without the points in `aside`, and puts each of those after its last neighbor.
+// It then adds just itself to the front, and its neighbors join only as the sweep comes to them.
+fn order_around(aside: Set<Size>, points: [Point], links: [Set<Size>]) -> List<Size> {
+  var nodes = links.map(linked => {
+    neighbors = linked.difference(aside)
+    Node { neighbors, growth: neighbors.size }
+  })
+
+  var order = List<Size>()
   for index, point in points {
-    if point.is_fixed or nodes[index].stage is :numbered { continue }
+    if point.is_fixed or aside.has(index) or nodes[index].stage is :numbered { continue }
 
     // A search ends at an edge of the network, and one from there ends at the opposite edge.
     end = measure_from(index, edit nodes)
@@ -24,17 +109,13 @@ pub fn free_points(points: [Point], observations: [Observation]) -> List<Size> {
     order.append(sweep(start, edit nodes))
   }
 
-  order
-}
-
-fn nodes_of(points: [Point], observations: [Observation]) -> List<Node> {
-  var linked = List.filled_by(points.size, i => Set<Size>.of([i]))
-  for observation in observations {
-    ends = observation.measurement.points().filter(end => not points[end].is_fixed)
-    for end in ends { linked[end].extend(ends) }
+  var place = List.filled(points.size, order.size)
+  for k, point in order { place[point] = k }
+  for point in aside {
+    place[point] = nodes[point].neighbors.map(neighbor => place[neighbor]).max() else order.size
   }
 
-  linked.map(neighbors => Node { neighbors, growth: neighbors.size })
+  (order + aside.keys()).sorted_by(point => place[point])
 }
 
 // Sets the distance of every point that's tied to `origin`, and returns one of the farthest.
