@@ -1,0 +1,28 @@
+#!/usr/bin/env python3
+"""A gross slip in a large grid gets a report, or else is named within ten times a report's time."""
+from grids import longest_wait, plain_grid, review
+
+
+def retyped(lines, index, value):
+    words = lines[index].split()
+    words[-2] = value
+    return lines[:index] + [" ".join(words)] + lines[index + 1:]
+
+
+def check_named(lines, index, value, seconds):
+    run = review(retyped(lines, index, value), seconds=seconds)
+    assert run.returncode == 2, (index, value)
+    assert f"doesn't converge, and line {index + 1} (" in run.stderr, (index, value, run.stderr)
+
+
+def check_reported(lines, index, value):
+    run = review(retyped(lines, index, value))
+    assert run.returncode == 0 and "Step 1: reject line" in run.stdout, (index, value, run.stderr)
+
+
+grid, limit = plain_grid(), longest_wait()
+middle = grid.index("distance P50_50 P51_50 300 2")
+check_named(grid, middle, "300000", limit)
+check_named(grid, middle, "30000", limit)
+check_reported(grid, middle, "984.252")
+check_reported(grid, grid.index("angle P50_50 P50_51 P51_50 90-00-00 2"), "270-00-00")
