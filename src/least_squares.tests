@@ -84,6 +84,21 @@ test "gross blunders don't stop the iteration" {
   expect solve_all(network_of(bridge_text().replace(right, wrong))).outcomes.size == 20
 }
 
+// The bridge has four new points, and side shots make up the rest. With this slip, some 45 steps
+// have to be cut to an eighth or less.
+fn slow_to_converge(new_points: Size) -> Network {
+  var text = bridge_text().replace("905.132", "9051.32")
+  for i in 4..new_points {
+    text.add("point S{i} 1000 900\ndistance A S{i} 100 3\nangle A B S{i} 97-49-21 2\n")
+  }
+
+  network_of(text)
+}
+
+test "a network of 1,000 new points is given all the rounds that it needs" {
+  expect solve_all(slow_to_converge(1000)).outcomes.size == 2012
+}
+
 test "distances that can't meet don't converge" {
   survey = network_of("""
     fixed A 0 0

@@ -1,4 +1,5 @@
 """The reviews' grid of 10,000 points, and timed runs, for the scripts that test the waits."""
+import itertools
 import math
 import os
 import resource
@@ -13,15 +14,15 @@ def name(station):
     return "P%d_%d" % station
 
 
-def plain_grid():
+def plain_grid(side=SIDE):
     lines = []
-    for i, j in STATIONS:
-        is_corner = i in (0, SIDE - 1) and j in (0, SIDE - 1)
+    for i, j in itertools.product(range(side), repeat=2):
+        is_corner = i in (0, side - 1) and j in (0, side - 1)
         lines.append(f"{'fixed' if is_corner else 'point'} P{i}_{j} {300 * i} {300 * j}")
         for a, b, metres in (i + 1, j, 300), (i, j + 1, 300), (i + 1, j + 1, 424.2641):
-            if max(a, b) < SIDE:
+            if max(a, b) < side:
                 lines.append(f"distance P{i}_{j} P{a}_{b} {metres} 2")
-        if max(i, j) < SIDE - 1:
+        if max(i, j) < side - 1:
             lines.append(f"angle P{i}_{j} P{i}_{j + 1} P{i + 1}_{j} 90-00-00 2")
     return lines
 
@@ -48,8 +49,8 @@ def review(lines, answers="q\n", seconds=300):
     return run
 
 
-def longest_wait():
+def longest_wait(side=SIDE):
     """Returns ten times as long as the plain grid takes."""
-    run = review(plain_grid())
+    run = review(plain_grid(side))
     assert run.returncode == 0, run.stderr
     return 10 * run.seconds

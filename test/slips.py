@@ -1,5 +1,7 @@
 #!/usr/bin/env python3
 """A gross slip in a large grid gets a report, or else is named within ten times a report's time."""
+import random
+
 from grids import longest_wait, plain_grid, review
 
 
@@ -26,3 +28,15 @@ check_named(grid, middle, "300000", limit)
 check_named(grid, middle, "30000", limit)
 check_reported(grid, middle, "984.252")
 check_reported(grid, grid.index("angle P50_50 P50_51 P51_50 90-00-00 2"), "270-00-00")
+
+# The same goes wherever the slip is. An angle or a distance in feet can need over 100 rounds.
+random.seed(1)
+grid, limit = plain_grid(50), longest_wait(50)
+distances = [index for index, line in enumerate(grid) if line.startswith("distance")]
+angles = [index for index, line in enumerate(grid) if line.startswith("angle")]
+for index in random.sample(distances, 8) + [distances[0], distances[-1]]:
+    metres = float(grid[index].split()[-2])
+    check_named(grid, index, str(metres * 10 ** random.uniform(2, 4)), limit)
+    check_reported(grid, index, str(metres / 0.3048))
+for index in random.sample(angles, 8) + [angles[0], angles[-1]]:
+    check_reported(grid, index, "270-00-00")
