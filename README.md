@@ -132,6 +132,11 @@ can't be, the cause is given and the review ends with exit code 1.
 - `--replace` saves through a link, to the file that it leads to. So another program that makes the
   list's name or FILE a link to the network, at the instant of the save, can destroy the network. A
   link from FILE to the list can destroy the list in the same way.
+- An adjustment is given up after 500 rounds. In each round, the correction to the coordinates is
+  halved until it improves the fit. With more than 1,000 new points, the adjustment is also given up
+  at the 20th round whose correction is cut to an eighth or less. That's what a distance in
+  millimetres does, and often one that's ten times too long. The review or the step is then refused,
+  and the reading that fits the file's coordinates worst is named.
 - An adjustment has converged when its last step changes the readings by at most 0.01 standard
   deviations, and its residuals are as near to those of its coordinates. Beside a gross blunder, the
   limit is about a ten-thousandth of that blunder. So beside one of about 3 km or more, a point that

@@ -2,7 +2,7 @@
 import math
 import ./envelope { Factor, Matrix }
 import ./geometry
-import ./network { Network, Observation, Position }
+import ./network { Network, Observation, Position, small_network }
 import ./ordering
 
 part shifts
@@ -10,6 +10,12 @@ part shifts
 // A gross blunder can slow the iteration from a handful of rounds to hundreds.
 const max_iterations = 500
 const max_halvings = 30
+
+// Rounds are slow in a large network, so there it also gives up at this many short steps. A
+// distance in millimetres makes nearly every step short. One in feet, or an angle that's 180° out,
+// can take over a hundred rounds but has no short ones.
+const max_short_steps = 20
+const short_fraction = 0.125
 
 // The iteration ends at a negligible step. It can also stall just short of that, where rounding in
 // the misfit hides what a step gains. These are sizes as `scaled_size` measures them.
@@ -58,6 +64,7 @@ pub fn solve(survey: Network, used: [Size], tried: [Size] = []) -> Solution {
   origin = survey.points.first()?.position else Position { east: 0.0, north: 0.0 }
   var positions = survey.points.map(point => point.position.moved(-origin.east, -origin.north))
 
+  var short_steps = 0
   for iteration in 0..max_iterations {
     equations = observations.map(observation => unknowns.equation(observation, positions))
     factor = {
@@ -72,7 +79,10 @@ pub fn solve(survey: Network, used: [Size], tried: [Size] = []) -> Solution {
 
     step = factor.solve(right_side(equations, unknowns.count()))
     size = step_size(step, equations)
-    if size > negligible_step and descend(observations, unknowns, positions, step) is some(better) {
+    if size > negligible_step
+        and descend(observations, unknowns, positions, step) is some((better, fraction)) {
+      if fraction <= short_fraction { short_steps += 1 }
+      if short_steps == max_short_steps and unknowns.points.size > small_network { break }
       positions = better
       continue
     }
@@ -193,18 +203,19 @@ fn scaled_size(squares: F64, equations: [Equation]) -> F64 {
   (squares / (1.0 + 1e-4 * misfit)).sqrt()
 }
 
-// Takes the step, or as much of it as improves the fit. A gross blunder makes whole steps
-// overshoot.
+// Takes the step, or as much of it as improves the fit, and also returns what fraction that was. A
+// gross blunder makes whole steps overshoot.
 fn descend(
   observations: [Observation],
   unknowns: Unknowns,
   positions: [Position],
   step: [F64],
-) -> List<Position>? {
+) -> (List<Position>, F64)? {
   before = misfit_at(observations, positions)
   for halvings in 0..max_halvings {
-    moved = unknowns.moved(positions, step, 0.5.powi(halvings))
-    if misfit_at(observations, moved) < before { return moved }
+    fraction = 0.5.powi(halvings)
+    moved = unknowns.moved(positions, step, fraction)
+    if misfit_at(observations, moved) < before { return (moved, fraction) }
   }
 
   none

@@ -95,8 +95,9 @@ fn slow_to_converge(new_points: Size) -> Network {
   network_of(text)
 }
 
-test "a network of 1,000 new points is given all the rounds that it needs" {
+test "a network of 1,000 new points is given all the rounds that it needs, and a larger isn't" {
   expect solve_all(slow_to_converge(1000)).outcomes.size == 2012
+  expect solve_all(slow_to_converge(1001)) fails :no_convergence
 }
 
 test "distances that can't meet don't converge" {

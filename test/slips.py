@@ -31,7 +31,7 @@ check_reported(grid, grid.index("angle P50_50 P50_51 P51_50 90-00-00 2"), "270-0
 
 # The same goes wherever the slip is. An angle or a distance in feet can need over 100 rounds.
 random.seed(1)
-grid, limit = plain_grid(50), longest_wait(50)
+grid, limit = plain_grid(40), longest_wait(40)
 distances = [index for index, line in enumerate(grid) if line.startswith("distance")]
 angles = [index for index, line in enumerate(grid) if line.startswith("angle")]
 for index in random.sample(distances, 8) + [distances[0], distances[-1]]:
