@@ -344,6 +344,124 @@ test "the warnings come in order, and a reading that's named already is still to
   )
 }
 
+// Returns a straight traverse of 100 m legs, whose distances the test can't tell apart. The one
+// from station `bad` reads `metres`, and a rough check of it breaks the tie. Each backsight adds a
+// fixed point, beyond the start and then the end, which lets that end be tested.
+fn straight_traverse(
+  legs: Int,
+  bad: Int,
+  metres: Str,
+  rough_sigma: Int,
+  backsights: Int = 0,
+) -> Text {
+  var text = ""
+  for i in 0..=legs {
+    text.add("{if i == 0 or i == legs { "fixed" } else { "point" }} T{i} {100 * i} 0\n")
+  }
+
+  for point in ["A -200", "B {100 * legs + 200}"][..backsights] { text.add("fixed {point} 0\n") }
+  for i in 0..legs {
+    text.add("distance T{i} T{i + 1} {if i == bad { metres } else { "100.000" }} 3\n")
+  }
+
+  for i in 1..legs { text.add("angle T{i} T{i - 1} T{i + 1} 180-00-00 2\n") }
+  for ends in ["T0 A T1", "T{legs} T{legs - 1} B"][..backsights] {
+    text.add("angle {ends} 180-00-00 2\n")
+  }
+
+  "{text}# A rough check of one leg.\ndistance T{bad} T{bad + 1} 100.0 {rough_sigma}\n"
+}
+
+// Returns the warnings for such a traverse's other legs. Its first distance is on `first_line`.
+fn other_legs(legs: Int, bad: Int, first_line: Int) -> Text {
+  List
+    .filled_by(legs, i => i)
+    .filter(i => i != bad)
+    .map(i => "  The test can't tell it from line {first_line + i} (distance T{i} T{i + 1}).")
+    .join("\n")
+}
+
+test "the proposal is named again after 24 warnings" with scenarios {
+  with_tool(
+    () => expect conversation_on(straight_traverse(25, 10, "100.102", 700), "q\n") == """
+      Observations: 50  Rejected: 0  Unknowns: 48
+      Step 1: reject line 37 (distance T10 T11)?
+        Normalized residual -6.80, redundancy 0.040.
+        The reading looks 102.0 mm too large.
+      {other_legs(25, 10, 27)}
+      Step 1: reject line 37 (distance T10 T11)?
+      [y]es, [n]o, [r]eport, [s]ave and finish, [q]uit?
+
+      """
+  )
+}
+
+test "it isn't named again after five" with scenarios {
+  with_tool(
+    () => expect conversation_on(straight_traverse(6, 2, "100.061", 400), "q\n") == """
+      Observations: 12  Rejected: 0  Unknowns: 10
+      Step 1: reject line 10 (distance T2 T3)?
+        Normalized residual -8.30, redundancy 0.167.
+        The reading looks 61.0 mm too large.
+      {other_legs(6, 2, 8)}
+      [y]es, [n]o, [r]eport, [s]ave and finish, [q]uit?
+
+      """
+  )
+}
+
+test "it's named again after six, each time that it's proposed" with scenarios {
+  rejection = """
+    Observations: 14  Rejected: 0  Unknowns: 12
+    Step 1: reject line 11 (distance T2 T3)?
+      Normalized residual -7.69, redundancy 0.143.
+      The reading looks 61.0 mm too large.
+    {other_legs(7, 2, 9)}
+    Step 1: reject line 11 (distance T2 T3)?
+    [y]es, [n]o, [r]eport, [s]ave and finish, [q]uit?
+    Your reason, if you know one?
+    Observations: 13  Rejected: 1  Unknowns: 12
+    Testing is complete: no tested observation is above 3.29.
+    Too little redundancy to test: 12 of 13.
+    [b]ack, [r]eport, [s]ave and finish, [q]uit?
+
+    """
+
+  with_tool(() => {
+    expect conversation_on(straight_traverse(7, 2, "100.061", 400), "y\nwrong prism\nb\ny\n\ns\n")
+      == "{rejection}{rejection}Saved 1 rejection.\n"
+  })
+}
+
+test "fixed points' warnings count, and nothing is repeated after a mistyped answer or a no"
+    with scenarios {
+  points = "{may_be_wrong("T0")}\n{may_be_wrong("T5")}"
+  choices = "[y]es, [n]o, [f]ixed points, [r]eport, [s]ave and finish, [q]uit?"
+  proposal = """
+    Observations: 12  Rejected: 0  Unknowns: 8
+    Step 1: reject line 11 (distance T2 T3)?
+      Normalized residual -9.09, redundancy 0.200.
+      The reading looks 61.0 mm too large.
+    {other_legs(5, 2, 9)}
+    {points}
+    Step 1: reject line 11 (distance T2 T3)?
+    {choices}
+    """
+
+  with_tool(
+    () => expect conversation_on(straight_traverse(5, 2, "100.061", 400, 2), "x\nn\nb\nq\n") == """
+      {proposal}
+      That isn't one of the choices.
+      {choices}
+      You kept the worst observation, so testing stops here. It distorts the others' residuals.
+      {points}
+      [f]ixed points, [b]ack, [r]eport, [s]ave and finish, [q]uit?
+      {proposal}
+
+      """
+  )
+}
+
 const header = "\u{feff}step,line,observation,residual,unit,normalized,redundancy,reason\n"
 
 const finding = "largest normalized residual above 3.29"
