@@ -129,10 +129,22 @@ fn ask_command(review: Review) -> Command? {
     last Console.print(text) returned _ and text == "\n{status(review)}{point_warnings(review)}"
   }
 
+  // However many warnings there are, the proposal is named near the choices.
+  claim before read_command(_) {
+    last Console.print(text) returned _ and keeps_proposal_in_view(text, review)
+  }
+
   claim if succeeds { last read_command returned command and command == result }
 
   Console.print("\n{status(review)}{point_warnings(review)}")
   read_command(available_commands(review))
+}
+
+// The question is the text's last line, or else its first with at most seven after it.
+spec fn keeps_proposal_in_view(text: Str, review: Review) -> Bool {
+  suspect = review.proposal() else return true
+  line = "\nStep {review.steps.size + 1}: reject {review.survey.cite(suspect.fit.observation)}?"
+  text.ends_with(line) or (text.starts_with(line) and text.count("\n") <= 8)
 }
 
 fn read_command(available: [Command]) -> Command? {
