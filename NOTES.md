@@ -27,6 +27,7 @@
 13. The cleaned network differs from the one that I reviewed in just the lines that the saved list
     names.
 14. A new review of it begins with the residuals and coordinates of my last report.
+15. However many warnings there are, the proposal is named near the choices.
 
 ## Other rules
 

@@ -78,6 +78,9 @@ that value. The one that's off by the largest multiple of its limit is named, if
 and isn't the proposal. This is a hint, and isn't always right. Rough approximate coordinates can set
 it off, and the remedy is to correct the file and start again.
 
+If more than five warnings follow a proposal, counting those about fixed points, its first line is
+printed again just before the choices.
+
 ## Fixed points
 
 A fixed point that was disturbed or mistyped makes good readings look bad. So while three or more
@@ -170,6 +173,8 @@ those numbers is only tested.
   sign, is named in the question, even if it's untested. Those that are up to 0.1% smaller are all
   found too, but naming them is only tested. So are the rest of the warnings' words, and the choice
   of a reading to check.
+- However many warnings there are, the proposal's first line is printed with at most seven lines
+  between it and the choices. After an answer that isn't a choice, only the choices are repeated.
 - `q` drops rejections or freed points only if you then answer `y` or `yes`. If your input ends or
   breaks instead, they're printed. The text that's printed, and Ctrl-C, are only tested. This doesn't
   cover killing the program: Ctrl-\ during a readjustment loses your steps without printing them.

@@ -11,6 +11,8 @@ import ./review { Review }
 import ./screening
 import ./snooping { Suspect }
 
+const max_warnings_in_view = 5
+
 // Each is typed as its name or its first letter.
 table Command | label: Str {
   yes         | "[y]es"
@@ -126,7 +128,8 @@ fn available_commands(review: Review) -> List<Command> {
 // Says where the review stands, and asks what to do. Returns none if the input has ended.
 fn ask_command(review: Review) -> Command? {
   claim before read_command(_) {
-    last Console.print(text) returned _ and text == "\n{status(review)}{point_warnings(review)}"
+    last Console.print(text) returned _
+      and text == with_reminder("\n{status(review)}{point_warnings(review)}", review)
   }
 
   // However many warnings there are, the proposal is named near the choices.
@@ -136,8 +139,20 @@ fn ask_command(review: Review) -> Command? {
 
   claim if succeeds { last read_command returned command and command == result }
 
-  Console.print("\n{status(review)}{point_warnings(review)}")
+  Console.print(with_reminder("\n{status(review)}{point_warnings(review)}", review))
   read_command(available_commands(review))
+}
+
+// Repeats the proposal's first line if the warnings could push it off the screen. Each line of
+// `text` begins with a line break, and the first three are the proposal's own.
+fn with_reminder(text: Str, review: Review) -> Text {
+  claim result.starts_with(text)
+
+  if review.proposal() is some(suspect) and text.count("\n") > 3 + max_warnings_in_view {
+    return "{text}\n{headline(review, suspect)}"
+  }
+
+  text
 }
 
 // The question is the text's last line, or else its first with at most seven after it.
@@ -230,8 +245,11 @@ fn proposal_text(review: Review, suspect: Suspect) -> Text {
   }
 
   lines = evidence(review, suspect) + warnings(review, suspect)
-  "Step {review.steps.size + 1}: reject {review.survey.cite(suspect.fit.observation)}?\n"
-    + lines.join("\n")
+  "{headline(review, suspect)}\n" + lines.join("\n")
+}
+
+fn headline(review: Review, suspect: Suspect) -> Text {
+  "Step {review.steps.size + 1}: reject {review.survey.cite(suspect.fit.observation)}?"
 }
 
 fn evidence(review: Review, suspect: Suspect) -> List<Text> {
