@@ -19,6 +19,10 @@ pub fn shielded<R, E>(converse: fn() -> R fails E) -> R fails E {
 
 // Without a terminal, the question is printed as a line and the answer is the next line of input.
 pub fn ask(question: Str) -> LineResult {
+  // The line editor makes the terminal raw, which would garble what another program, such as tee,
+  // is printing there. It also keeps the question out of a log.
+  claim before terminal.prompt(_) { last Terminal.is_terminal(:output) returned true }
+
   ask_on_terminal(question) catch e {
     match e {
       terminal.NoTerminal(_) => ask_plainly(question)

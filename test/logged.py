@@ -2,6 +2,7 @@
 """Answers from the keyboard of a real terminal, while the output goes to a log."""
 import os
 import pty
+import random
 import select
 import subprocess
 import time
@@ -36,6 +37,10 @@ def review(redirection, answers):
             assert time.monotonic() < deadline, f"question {answered + 1} isn't in {read_log()[-300:]!r}"
             if select.select([terminal], [], [], 0.01)[0]:
                 screen += os.read(terminal, 65536)
+
+        # Ctrl-C makes the terminal drop what hasn't been read.
+        while select.select([terminal], [], [], 0)[0]:
+            screen += os.read(terminal, 65536)
         os.write(terminal, keys.encode())
 
     try:
@@ -44,7 +49,10 @@ def review(redirection, answers):
             screen += os.read(terminal, 65536)
     except OSError:  # That's how a terminal says that it has been closed.
         os.close(terminal)
-    return os.waitstatus_to_exitcode(os.waitpid(pid, 0)[1]), read_log(), screen.decode()
+
+    # The terminal echoes Ctrl-C in its own time, after it has sent the signal.
+    screen = screen.decode().replace("^C", "")
+    return os.waitstatus_to_exitcode(os.waitpid(pid, 0)[1]), read_log(), screen
 
 
 def piped(answers):
@@ -52,13 +60,52 @@ def piped(answers):
     return subprocess.run(command, input="".join(answers), capture_output=True, text=True).stdout
 
 
+def echo(answers):
+    """Returns what the screen gets for these alone. Each has to end its line."""
+    return "".join(answers).replace(CTRL_C, "\n").replace(CTRL_D, "").replace("\n", "\r\n")
+
+
 def shown(log, answers):
     """Returns what a screen should get: each line from the margin, and each answer on its own."""
-    echoes = iter(answers)
-    lines = [line + "\n" + (next(echoes) if line.endswith(QUESTIONS) else "") for line in log.splitlines()]
-    return "".join(lines).replace("\n", "\r\n")
+    screen, untyped = "", iter(answers)
+    for line in log.splitlines():
+        screen += line + "\r\n" + (echo(next(untyped)) if line.endswith(QUESTIONS) else "")
+    return screen
 
 
 answers = ["y\n", "wrong prism\n", "x\n", "f\n", "\n", "q\n", "n\n", "s\n"]
 assert review(TEE, answers) == (0, piped(answers), shown(piped(answers), answers))
-assert review("> log", answers) == (0, piped(answers), "".join(answers).replace("\n", "\r\n"))
+assert review("> log", answers) == (0, piped(answers), echo(answers))
+
+# Each of these goes from the choices back to the choices, and has piped answers that print the same.
+detours = [
+    (["r\n"], ["r\n"]),
+    (["\n"], ["\n"]),
+    (["n\n", "b\n"], ["n\n", "b\n"]),
+    (["y\n", "wind\n", "b\n"], ["y\n", "wind\n", "b\n"]),
+    (["f\n", CTRL_C], ["f\n", "\n"]),
+    (["f\n", CTRL_D], ["f\n", "\n"]),
+    ([CTRL_C, "n\n"], ["q\n", "n\n"]),
+    ([CTRL_C, CTRL_C], ["q\n", "n\n"]),
+    (["q\n", CTRL_D], ["q\n", "n\n"]),
+]
+endings = [(["s\n"], ["s\n"], 0), ([CTRL_C, "y\n"], ["q\n", "y\n"], 0), ([CTRL_D], [], 1)]
+random.seed(1)
+for redirection in [TEE, "> log", "2>&1 " + TEE]:
+    for last_keys, last_lines, expected_code in endings:
+        turns = [(["y\n", "\n"], ["y\n", "\n"])] + random.choices(detours, k=12)
+        keys = [key for typed, _ in turns for key in typed] + last_keys
+        output = piped([line for _, lines in turns for line in lines] + last_lines)
+        code, log, screen = review(redirection, keys)
+
+        # Standard error has the message at the end, and the line break after each ^C.
+        ended = "blunder-review: the input ended, and nothing was saved\r\n"
+        expected = shown(output, keys) if TEE in redirection else echo(keys)
+        assert code == expected_code and screen.replace(ended, "") == expected, (redirection, keys, screen)
+        assert log == output or "2>&1" in redirection, (redirection, keys, log)
+
+# Ctrl-C or Ctrl-D at the question about a reason cancels that step, and the review goes on.
+for key in CTRL_C, CTRL_D:
+    code, log, screen = review(TEE, ["y\n", key, "s\n"])
+    assert code == 0 and screen == shown(log, ["y\n", key, "s\n"]), screen
+    assert "know one?\nNothing was rejected.\n" in log and log.endswith("Saved 0 rejections.\n"), log
