@@ -31,6 +31,10 @@ Answers can be piped in too, one on each line:
 
     printf 'y\nwrong prism\ny\n\ns\n' | tmp/main examples/bridge.net rejections.csv --replace
 
+If the output isn't a terminal, there's no pager, and each question goes there as a whole line. So to
+keep a log while you answer from the keyboard, add `| tee -i log`. Ctrl-C needs the `-i`. Without it,
+Ctrl-C ends `tee`, and the review ends with it and loses your steps.
+
 `--critical N` sets the critical value (3.29), and `--floor N` the redundancy floor (0.01).
 `--clean FILE` saves the cleaned network too, and `--replace` allows saving over an existing list or
 FILE. The pager is `$PAGER`, or else `less`. The exit code is 0 after `s` or `q`, 1 if the input ends

@@ -17,11 +17,14 @@ pub fn shielded<R, E>(converse: fn() -> R fails E) -> R fails E {
   if Terminal.is_terminal(:input) { sockets.ignore_signals([:int], converse) } else { converse() }
 }
 
-// Without a terminal, the question is printed as a line and the answer is the next line of input.
+// Unless the input and the output are both a terminal, the question is printed as a line and the
+// answer is the next line of input.
 pub fn ask(question: Str) -> LineResult {
   // The line editor makes the terminal raw, which would garble what another program, such as tee,
   // is printing there. It also keeps the question out of a log.
   claim before terminal.prompt(_) { last Terminal.is_terminal(:output) returned true }
+
+  if not Terminal.is_terminal(:output) { return ask_plainly(question) }
 
   ask_on_terminal(question) catch e {
     match e {
@@ -36,7 +39,7 @@ fn ask_on_terminal(question: Str) -> LineResult {
   terminal.prompt(screen => with screen_io.ScreenIo = screen { input.read() })
 }
 
-// A terminal that's too plain for the line editor sends Ctrl-C as a signal.
+// Without the line editor, a terminal sends Ctrl-C as a signal.
 fn ask_plainly(question: Str) -> LineResult {
   if not Terminal.is_terminal(:input) { return read_answer(question) }
 
@@ -46,6 +49,8 @@ fn ask_plainly(question: Str) -> LineResult {
     }
   })
 
+  // The terminal has echoed ^C, and left the cursor after it.
+  if answer is :interrupted { io.print_error("") }
   answer
 }
 
