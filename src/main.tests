@@ -1087,17 +1087,25 @@ test "quitting or the end of the input writes neither file, and no steps give a 
   })
 }
 
-test "a name that the list can't have is refused for the cleaned network, in the same words"
-    with scenarios {
+test "a name that the list can't have is refused for the cleaned network too" with scenarios {
   with_site(() => {
     write_file("kept/old.net", "# last week\n")
     expect run_command("site.net out.csv --clean kept/old.net", input: "s\n")
       == cannot_start("kept/old.net exists. To save over it, pass --replace")
 
     options = each("", "--replace")
-    for name in ["final/clean.net", "final/", "site.net/clean.net", "kept", ".", "./site.net"] {
-      refused = run_command("site.net out.csv --clean {name} {options}", input: "y\n\ns\n")
-      expect refused.exit_code == 2 and refused == run_command("site.net {name} {options}")
+    for (name, message) in [
+      ("final/clean.net", "the folder for final/clean.net is missing, or isn't a folder"),
+      ("final/", "the folder for final/ is missing, or isn't a folder"),
+      ("site.net/clean.net", "the folder for site.net/clean.net is missing, or isn't a folder"),
+      ("kept", "kept is a folder, and the cleaned network needs a file's name"),
+      (".", ". is a folder, and the cleaned network needs a file's name"),
+      ("site.net", "the cleaned network can't be saved over the network"),
+      ("./site.net", "the cleaned network can't be saved over the network"),
+    ] {
+      expect run_command("site.net out.csv --clean {name} {options}", input: "y\n\ns\n")
+        == cannot_start(message)
+      expect run_command("site.net {name} {options}").exit_code == 2
     }
 
     expect read_file("out.csv") is none and read_file("kept/old.net") == "# last week\n"

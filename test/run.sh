@@ -82,14 +82,18 @@ clean_after() {
   expect_text list.csv 'above 3.29: wrong prism'
 }
 
-clean_after 'ln -s site.net clean.net' clean.net "the rejections can't be saved over the network"
+clean_after 'ln -s site.net clean.net' clean.net "the cleaned network can't be saved over the network"
 cmp bridge.net site.net
-clean_after 'mv site.net clean.net' clean.net "the rejections can't be saved over the network"
+clean_after 'mv site.net clean.net' clean.net "the cleaned network can't be saved over the network"
 cmp bridge.net clean.net
 clean_after 'ln -s list.csv clean.net' clean.net "the cleaned network can't be saved over the list"
 clean_after 'ln -s clean.net list.csv' clean.net "the cleaned network can't be saved over the list"
 mkdir final
 clean_after 'rmdir final' final/clean.net '"final/clean.net": no such file or folder'
+
+ln list.csv twin.net
+expect_exit 2 "$PROGRAM" bridge.net list.csv --clean twin.net --replace < answers
+expect_text err "the cleaned network can't be saved over the list"
 
 expect_exit 2 "$PROGRAM" missing list.csv
 expect_text err 'no such file or folder'
