@@ -3,6 +3,7 @@
 import itertools
 import os
 import pathlib
+import re
 import subprocess
 import tempfile
 
@@ -18,7 +19,7 @@ links = {
     "astray": "gone/new",
 }
 names = ["new", "./new", "folder/../new", "folder/new", "to_folder/new", "old", "site.net", "twin"]
-names += ["folder", "gone/new", *links]
+names += ["folder", "gone/new", "old_twin", *links]
 
 
 def make_tree(top):
@@ -26,6 +27,7 @@ def make_tree(top):
     (top / "old").write_text("old")
     (top / "site.net").write_bytes(network)
     os.link(top / "site.net", top / "twin")
+    os.link(top / "old", top / "old_twin")
     for name, target in links.items():
         (top / name).symlink_to(target)
 
@@ -41,13 +43,24 @@ def can_use(top, name, options):
     return bool(options) or not os.path.lexists(top / name)
 
 
+def is_one_file(first, second):
+    both_exist = first.exists() and second.exists()
+    return first.resolve() == second.resolve() or (both_exist and first.samefile(second))
+
+
+def speaks_of(message, name, subjects):
+    """A refusal names its file or says what it's for, and blames no other."""
+    blamed = re.findall(r"the (list|rejections|cleaned network) (?:needs|can't)", message)
+    return set(blamed) <= subjects and (blamed or name in message)
+
+
 for first, second, options in itertools.product(names, names, ([], ["--replace"])):
     with tempfile.TemporaryDirectory(dir=os.getcwd()) as folder:
         top = pathlib.Path(folder)
         make_tree(top)
         before = contents(top)
-        is_sound = can_use(top, first, options) and can_use(top, second, options)
-        is_sound = is_sound and (top / first).resolve() != (top / second).resolve()
+        has_list = can_use(top, first, options)
+        is_sound = has_list and can_use(top, second, options) and not is_one_file(top / first, top / second)
 
         command = [os.environ["PROGRAM"], "site.net", first, "--clean", second, *options]
         run = subprocess.run(command, cwd=top, input="y\n\ns\n", capture_output=True, text=True)
@@ -59,3 +72,5 @@ for first, second, options in itertools.product(names, names, ([], ["--replace"]
             assert (top / "site.net").read_bytes() == network, case
         else:
             assert run.returncode == 2 and run.stdout == "" and contents(top) == before, case
+            at_fault = (second, {"cleaned network"}) if has_list else (first, {"list", "rejections"})
+            assert speaks_of(run.stderr, *at_fault), case
