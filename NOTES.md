@@ -2,9 +2,7 @@
 
 ## Open questions about the spec
 
-- `--replace` allows saving over the `--clean` file. What if that's the network itself, or the list?
-  Both are refused, by any name or link, since rule 7 keeps the network and the list safe at a save.
-  To clean a network in place, save it under another name and then move it.
+None.
 
 ## Rules that must always hold
 
@@ -28,6 +26,7 @@
     names.
 14. A new review of it begins with the residuals and coordinates of my last report.
 15. However many warnings there are, the proposal is named near the choices.
+16. A refused name's message speaks of the file that it was meant for.
 
 ## Other rules
 
@@ -69,7 +68,6 @@
 - A save fails if the list's name has come to mean the network file since the review began.
 - If a save fails, the list is printed and the review goes on. If the pager fails, the report is
   printed.
-- The `--clean` file's name is checked after the list's, by the same rules and with the same messages,
-  even those that speak of "the list" or "the rejections".
+- The `--clean` file's name is checked after the list's, by the same rules.
 - The cleaned network isn't saved if its name has come to mean the network file or the list since the
   review began, or without `--replace` if it has been taken. The list stays, and the exit code is 1.

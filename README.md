@@ -121,7 +121,8 @@ line is made a comment:
     # rejected: distance A P 361.706 3
 
 So the list's line numbers fit both files, and a new review of FILE begins with the residuals and
-coordinates of your last report. FILE can't be the network itself or the list, even with `--replace`.
+coordinates of your last report. FILE can't be the network itself or the list, by any name or link,
+even with `--replace`. To clean a network in place, save it under another name and then move it.
 
 If the list can't be saved, FILE isn't written and the review goes on. If the list is saved but FILE
 can't be, the cause is given and the review ends with exit code 1.

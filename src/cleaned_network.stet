@@ -34,7 +34,7 @@ pub fn CleanedFile.save(self, review: Review, list: Destination) {
   claim before io.save_new(path, bytes) { path == @path and is_cleaned(@original, review, bytes) }
   claim if succeeds { io.save returned _ or io.save_new returned _ }
 
-  if list.network.is_at(@path) { fail IsNetwork {} }
+  if list.network.is_at(@path) { fail IsNetwork { output: :cleaned } }
   if io.is_same_file(list.path, @path) { fail IsList {} }
 
   text = render(@original, review)

@@ -9,7 +9,7 @@ import ./cleaned_network { CleanedFile, IsList }
 import ./dialog
 import ./network { Network }
 import ./network_file
-import ./rejection_list { Destination, IsNetwork, NetworkFile }
+import ./rejection_list { Destination, IsNetwork, NetworkFile, Output }
 import ./review { Review }
 import ./session
 import ./snooping { Criteria, CriticalValue, Floor }
@@ -52,12 +52,12 @@ fn read_network(file: cli.File) -> (Text, Network) {
   (text, survey)
 }
 
-fn check_folder(file: cli.File) {
+fn check_folder(file: cli.File, output: Output) {
   path = file.path()
 
   // A path that ends in . or .. has no name, and can only be a folder.
   if path.name() is none or io.stat(path)?.kind is some(:folder) {
-    fail CannotStart { message: "{file} is a folder, and the list needs a file's name" }
+    fail CannotStart { message: "{file} is a folder, and {output.title} needs a file's name" }
   }
 
   if not has_folder(path) {
@@ -82,8 +82,8 @@ fn has_folder(path: Path) -> Bool {
     and FileInfo.open_parent(target, :read) is not :failed(:missing | :not_folder)
 }
 
-fn check_may_save_over(file: cli.File, network: NetworkFile, may_replace: Bool) {
-  if network.is_at(file.path()) { fail CannotStart { message: "{IsNetwork {}}" } }
+fn check_may_save_over(file: cli.File, output: Output, network: NetworkFile, may_replace: Bool) {
+  if network.is_at(file.path()) { fail CannotStart { message: "{IsNetwork { output }}" } }
   if io.exists(file.path()) and not may_replace {
     fail CannotStart { message: "{file} exists. To save over it, pass --replace" }
   }
@@ -98,7 +98,7 @@ fn choose_destination(options: Options) -> Destination {
   }
 
   {
-    check_folder(options.rejections)
+    check_folder(options.rejections, :list)
     path = options.network.path()
     destination = Destination {
       path: options.rejections.path(),
@@ -106,7 +106,7 @@ fn choose_destination(options: Options) -> Destination {
       network: NetworkFile { path, opened: io.open(path) },
     }
 
-    check_may_save_over(options.rejections, destination.network, options.replace)
+    check_may_save_over(options.rejections, :list, destination.network, options.replace)
     destination
   } catch io.Error(e) {
     fail CannotStart { message: "{e}" }
@@ -118,8 +118,8 @@ fn choose_cleaned(options: Options, list: Destination, original: Str) -> Cleaned
 
   file = try options.clean
   {
-    check_folder(file)
-    check_may_save_over(file, list.network, options.replace)
+    check_folder(file, :cleaned)
+    check_may_save_over(file, :cleaned, list.network, options.replace)
     if is_one_place(list.path, file.path()) { fail CannotStart { message: "{IsList {}}" } }
   } catch io.Error(e) {
     fail CannotStart { message: "{e}" }
@@ -133,8 +133,10 @@ spec fn is_as_asked(cleaned: CleanedFile?, options: Options, original: Str) -> B
   cleaned is some(file) and file.path == named.path() and file.original == original
 }
 
-// Says whether saves to these paths would go to one file, which needn't be there yet.
+// Says whether these paths lead to one file, by any kind of link. It needn't be there yet.
 fn is_one_place(first: Path, second: Path) -> Bool {
+  if io.is_same_file(first, second) { return true }
+
   (one, other) = (file_details.resolve_link(first), file_details.resolve_link(second))
   io.is_within(one, other) and io.is_within(other, one)
 }

@@ -12,10 +12,16 @@ pub data NetworkFile { path: Path, opened: io.File }
 
 pub data Destination { path: Path, may_replace: Bool, network: NetworkFile }
 
-pub data IsNetwork {}
+// The files that a review saves. A refusal calls each by its name, or by what it would hold.
+pub table Output | title: LogLine        | contents: LogLine {
+  list           | "the list"            | "the rejections"
+  cleaned        | "the cleaned network" | "the cleaned network"
+}
+
+pub data IsNetwork { output: Output }
 
 IsNetwork is Shown {
-  fn text(self) -> LogLine { "the rejections can't be saved over the network" }
+  fn text(self) -> LogLine { "{@output.contents} can't be saved over the network" }
 }
 
 // Says whether this path leads to the network's file. The answer can change during a review, as
@@ -45,7 +51,7 @@ pub fn Destination.save(self, review: Review) {
   claim before io.save_new(path, bytes) { path == @path and is_list_of(review, bytes) }
   claim if succeeds { io.save returned _ or io.save_new returned _ }
 
-  if @network.is_at(@path) { fail IsNetwork {} }
+  if @network.is_at(@path) { fail IsNetwork { output: :list } }
 
   // Without a byte-order mark, Excel garbles letters that aren't ASCII.
   text = "\u{feff}{render(review)}"

@@ -32,7 +32,7 @@ test "a name that comes to mean the network isn't saved to"
   if mishap is :linked_and_edited { io.save("site.net", "the network") }
 
   review = Review.new(bridge(), Criteria { critical: 4.0, floor: 0.01 })
-  expect destination.save(review) fails IsNetwork {}
+  expect destination.save(review) fails IsNetwork { output: :list }
   expect io.read_text("list.csv") == "the network"
 }
 
