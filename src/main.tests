@@ -162,6 +162,36 @@ test "a refused step is explained, and the review goes on" with scenarios {
   })
 }
 
+const tied: [u8] = embed "../test/tied.net"
+
+test "a bad long line across a small network is found" with scenarios {
+  with_tool(
+    () => expect conversation_on(tied.utf8_lossy(), "y\n\ns\n") == """
+      Observations: 61  Rejected: 0  Unknowns: 46
+      Step 1: reject line 84 (distance P1_1 P4_2)?
+        Normalized residual -13.94, redundancy 0.823.
+        The reading looks 76.8 mm too large.
+      [y]es, [n]o, [r]eport, [s]ave and finish, [q]uit?
+      Your reason, if you know one?
+      Observations: 60  Rejected: 1  Unknowns: 46
+      Testing is complete: no tested observation is above 3.29.
+      Too little redundancy to test: 1 of 60.
+      [b]ack, [r]eport, [s]ave and finish, [q]uit?
+      Saved 1 rejection.
+
+      """
+  )
+}
+
+test "a distance in millimetres is named when a small network is refused" with scenarios {
+  with_tool(() => {
+    write_file("bridge.net", samples.bridge_text().replace("737.931", "737931"))
+    expect run_command("bridge.net out.csv", input: "q\n") == cannot_start(
+      "the adjustment doesn't converge, and line 16 (distance B D) fits the file's coordinates worst"
+    )
+  })
+}
+
 test "observations that the test can't tell apart are named" with scenarios {
   with_tool(() => {
     write_file("bridge.net", "{samples.bridge_text()}distance M C 199.532 3\n")
