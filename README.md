@@ -209,7 +209,9 @@ That it's the right line of the file is only tested.
 point's shift and score and whether it's untested; that a sound network, step or save is accepted, and
 an undetermined network or a missing folder refused; that a network file which is renamed during the
 review isn't saved over; that a new review of the cleaned network begins with the last report's
-residuals and coordinates, to the last bit; and the rest of what the report and the prompts say,
-including the critical value that they print. Whole reviews are compared with a plain model, which
-makes each rejected line a comment, writes `point` for each freed `fixed`, and adjusts afresh. The
-warnings are compared with another, and the shifts with a third.
+residuals and coordinates, to the last bit; how long a step takes, and when an adjustment is given up;
+what the log and the screen get when the output isn't a terminal; which file a refusal speaks of; and
+the rest of what the report and the prompts say, including the critical value that they print. Whole
+reviews are compared with a plain model, which makes each rejected line a comment, writes `point` for
+each freed `fixed`, and adjusts afresh. The warnings are compared with another, and the shifts with a
+third.
