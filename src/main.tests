@@ -162,6 +162,94 @@ test "a refused step is explained, and the review goes on" with scenarios {
   })
 }
 
+test "after a refused rejection, the same reading is proposed and the list is empty"
+    with scenarios {
+  network = """
+    fixed A 0 0
+    fixed B 100 0
+    fixed C 50 100
+    point P 50 2
+    distance A P 49.998 3
+    distance P A 49.996 3
+    distance B P 49.997 3
+    distance P B 49.999 3
+    distance C P 98.000 100
+    """
+
+  proposal = """
+    Step 1: reject line 9 (distance C P)?
+      Normalized residual 13.00, redundancy 0.626.
+      The reading looks 1643.4 mm too small.
+    [y]es, [n]o, [f]ixed points, [r]eport, [s]ave and finish, [q]uit?
+    """
+
+  cause = "line 6 (distance P A) fits the file's coordinates worst"
+  with_tool(() => {
+    expect conversation_on(network, "y\nwrong prism\ns\n") == """
+      Observations: 5  Rejected: 0  Unknowns: 2
+      {proposal}
+      Your reason, if you know one?
+      Refused. Without it, the adjustment doesn't converge, and {cause}.
+      {proposal}
+      Saved 0 rejections.
+
+      """
+
+    expect read_file("out.csv") == header
+  })
+}
+
+// The readings come before their points, and none is to spare.
+const bare_minimum = """
+  distance A P 70.004 3  # taped
+  angle A B P 315-00-03.0 2
+
+  fixed A 0 0
+  fixed B 100 0
+  point P 50 50
+  """
+
+test "a network with no reading to spare gets a report, and yes isn't a choice" with scenarios {
+  with_tool(() => {
+    write_file("site.net", bare_minimum)
+    printed = """
+      Observations: 2  Rejected: 0  Unknowns: 2
+      Degrees of freedom: 0  Sum of redundancy numbers: 0.000
+      Standard deviation of unit weight: -
+      Critical value: 3.29  Redundancy floor: 0.01
+
+      Line  Observation      Measured  Residual  Normalized  Redundancy
+         1  distance A P       70.004   0.0 mm            -       0.000  untested
+         2  angle A B P   315-00-03.0   0.0 sec           -       0.000  untested
+
+      Point      East    North
+      A        0.0000   0.0000  fixed
+      B      100.0000   0.0000  fixed
+      P       49.5010  49.4996
+
+      Testing is complete: no tested observation is above 3.29.
+      Too little redundancy to test: 2 of 2.
+      [r]eport, [s]ave and finish, [q]uit?
+      That isn't one of the choices.
+      [r]eport, [s]ave and finish, [q]uit?
+
+      """
+
+    expect run_command("site.net out.csv", input: "y\nq\n") == CommandResult { stdout: printed }
+    expect read_file("out.csv") is none
+  })
+}
+
+test "a name that isn't declared is refused, though points may follow their readings"
+    with scenarios {
+  with_tool(() => {
+    write_file("site.net", bare_minimum.replace("angle A B P", "angle A B Q"))
+    expect run_command("site.net out.csv", input: "s\n")
+      == cannot_start("line 2: point Q isn't declared")
+    expect read_file("out.csv") is none
+  })
+}
+
 const tied: [u8] = embed "../test/tied.net"
 
 test "a bad long line across a small network is found" with scenarios {
@@ -492,6 +580,75 @@ test "fixed points' warnings count, and nothing is repeated after a mistyped ans
   )
 }
 
+test "readings that look worse come before suspect points, and both count toward the repeat"
+    with scenarios {
+  network = """
+    fixed P0 513361.4377 6410594.0399
+    fixed P1 512309.0801 6411226.6965
+    fixed P2 513138.1761 6411047.4243
+    point P3 512031.37 6410610.17
+    point P4 512470.30 6410383.61
+    point P5 512754.91 6410018.25
+    distance P0 P3 1328.8241 2
+    distance P0 P3 1328.8239 5
+    angle P1 P3 P4 324-55-23.8 1
+    angle P4 P0 P2 328-26-19.5 5
+    distance P4 P1 859.6056 1
+    angle P4 P3 P5 204-37-56.4 1
+    distance P4 P5 463.4848 2
+    angle P4 P2 P5 97-01-44.4 3
+    angle P0 P2 P4 282-50-58.8 2
+    angle P5 P3 P2 70-57-03.2 2
+    angle P5 P0 P2 333-59-21.1 3
+    angle P3 P1 P4 93-17-53.7 3
+    angle P1 P2 P3 101-58-04.1 3
+    distance P1 P3 675.0753 2
+    distance P0 P5 836.1073 1
+    distance P1 P5 1289.8265 2
+    angle P4 P2 P0 31-33-53.2 5
+    angle P1 P2 P0 18-48-41.1 5
+    distance P4 P2 941.3167 2
+    distance P3 P4 494.8176 5
+    angle P2 P0 P1 128-25-04.6 2
+    angle P1 P2 P5 57-30-14.7 3
+    """
+
+  with_tool(() => {
+    expect conversation_on(network, "y\n\nq\ny\n", "--floor 0.7") == """
+      Observations: 22  Rejected: 0  Unknowns: 6
+      Step 1: reject line 17 (angle P5 P0 P2)?
+        Normalized residual -16.43, redundancy 0.998.
+        The reading looks 49.3 sec too large.
+      {dragged_by("line 20 (distance P1 P3)")}
+      {may_be_wrong("P0")}
+      {may_be_wrong("P1")}
+      [y]es, [n]o, [f]ixed points, [r]eport, [s]ave and finish, [q]uit?
+      Your reason, if you know one?
+      Observations: 21  Rejected: 1  Unknowns: 6
+      Step 2: reject line 26 (distance P3 P4)?
+        Normalized residual -6.68, redundancy 0.838.
+        The reading looks 36.5 mm too large.
+      {dragged_by("line 7 (distance P0 P3)")}
+      {dragged_by("line 9 (angle P1 P3 P4)")}
+      {dragged_by("line 12 (angle P4 P3 P5)")}
+      {dragged_by("line 13 (distance P4 P5)")}
+      {dragged_by("line 20 (distance P1 P3)")}
+      {dragged_by("line 21 (distance P0 P5)")}
+      {dragged_by("line 22 (distance P1 P5)")}
+      {dragged_by("line 25 (distance P4 P2)")}
+      {may_be_wrong("P0")}
+      {may_be_wrong("P1")}
+      {may_be_wrong("P2")}
+      Step 2: reject line 26 (distance P3 P4)?
+      [y]es, [n]o, [f]ixed points, [b]ack, [r]eport, [s]ave and finish, [q]uit?
+      Quit without saving 1 rejection? [y/N]
+
+      """
+
+    expect read_file("out.csv") is none
+  })
+}
+
 const header = "\u{feff}step,line,observation,residual,unit,normalized,redundancy,reason\n"
 
 const finding = "largest normalized residual above 3.29"
@@ -535,6 +692,46 @@ test "a list that's printed in place of a save can't command the terminal" with 
     expect becomes_true(1s, () => review.stderr().contains("That list wasn't saved"))
     printed = review.stdout()
     expect printed.contains("[2Jwind") and not printed.contains("\u{1b}")
+  })
+}
+
+test "a blank answer is asked again, and a command can be in capitals" with scenarios {
+  with_tool(() => {
+    expect conversation("\nREPORT\n Yes \nwrong prism\nquit\nno\nsave\n") == """
+      {whole}
+      {first_proposal}
+      [y]es, [n]o, [r]eport, [s]ave and finish, [q]uit?
+      {whole}
+      {first_proposal}
+      Your reason, if you know one?
+      {without_one}
+      {second_proposal}
+      Quit without saving 1 rejection? [y/N]
+      {second_proposal}
+      Saved 1 rejection.
+
+      """
+
+    expect read_file("out.csv") == "{header}{first_row(": wrong prism")}"
+  })
+}
+
+test "if the input ends at the question about a reason, that reading isn't rejected"
+    with scenarios {
+  with_tool(() => {
+    expect conversation("y\nwrong prism\ny\n") == """
+      {whole}
+      {first_proposal}
+      Your reason, if you know one?
+      {without_one}
+      {second_proposal}
+      Your reason, if you know one?
+      Nothing was rejected.
+      {second_proposal}
+      {header.trim_prefix("\u{feff}")}{first_row(": wrong prism")}
+      """
+
+    expect read_file("out.csv") is none
   })
 }
 
