@@ -27,7 +27,7 @@ test "a lone gross blunder is proposed, or else it's the one to check" (seed: u6
   }
 }
 
-// The plain model of the warnings, from the ticket's words.
+// The plain model of the warnings, from their rules in README.md.
 fn expected_warnings(review: Review, proposed: Size, size: F64) -> List<Text> {
   survey = review.survey
   var alike = List<Text>(), worse = List<Text>(), far = List<Text>(), largest = 1.0
