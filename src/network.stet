@@ -7,8 +7,11 @@ pub const small_network = 1000
 // Grid coordinates, in metres.
 pub data Position { east: F64, north: F64 }
 
+// A name is one word of the file, so a message that quotes it stays on one line.
+pub type Name = Text where not it.has('\n')
+
 // The position of a point that isn't fixed is only approximate.
-pub data Point { line: Int, name: Text, position: Position, is_fixed: Bool }
+pub data Point { line: Int, name: Name, position: Position, is_fixed: Bool }
 
 // What was measured. The numbers are indexes into the network's points, and an angle is turned
 // clockwise from the backsight to the foresight.
@@ -89,6 +92,7 @@ pub fn Network.describe(self, measurement: Measurement) -> Text {
 // Names an observation in a message, as in "line 12 (distance A P)".
 pub fn Network.cite(self, index: Size) -> Text {
   claim result.starts_with("line {@observations[index].line} (")
+  claim not result.has('\n')
 
   observation = @observations[index]
   "line {observation.line} ({@describe(observation.measurement)})"

@@ -15,6 +15,8 @@ pub fn render(survey: Network, adjusted: Adjustment, criteria: Criteria) -> Text
 
 // Formats a number with no sign if it rounds to zero, since that sign would be rounding noise.
 pub fn decimal(number: F64, places: Int) -> Text {
+  claim not result.has('\n')
+
   digits = number.abs().to_fixed(places)
   if number < 0.0 and digits.to_float() != 0.0 { "-{digits}" } else { digits }
 }

@@ -122,13 +122,9 @@ fn available_commands(review: Review) -> List<Command> {
 
 // Says where the review stands, and asks what to do. Returns none if the input has ended.
 fn ask_command(review: Review) -> Command? {
+  // Nothing is printed between the status and the choices.
   claim before read_command(_) {
     last Console.print(text) returned _ and text == status.render(review)
-  }
-
-  // However many warnings there are, the proposal is named near the choices.
-  claim before read_command(_) {
-    last Console.print(text) returned _ and status.keeps_proposal_in_view(text, review)
   }
 
   claim if succeeds { last read_command returned command and command == result }

@@ -1,5 +1,5 @@
 // What the engineer is told before each set of choices: the proposal, or why there's none, and the
-// warnings.
+// warnings. Each part is a list of lines, and only `text_of` joins them.
 import ./adjustment { Fit }
 import ./control
 import ./report { decimal }
@@ -7,37 +7,17 @@ import ./review { Review }
 import ./screening
 import ./snooping { Suspect }
 
+// More warnings than this could push the proposal off the screen.
 const max_warnings_in_view = 5
 
 pub fn render(review: Review) -> Text {
-  with_reminder("\n{status(review)}{point_warnings(review)}", review)
-}
-
-// Repeats the proposal's first line if the warnings could push it off the screen. Each line of
-// `text` begins with a line break, and the first three are the proposal's own.
-fn with_reminder(text: Str, review: Review) -> Text {
-  claim result.starts_with(text)
-
-  if review.proposal() is some(suspect) and text.count("\n") > 3 + max_warnings_in_view {
-    return "{text}\n{headline(review, suspect)}"
-  }
-
-  text
-}
-
-// The question is the text's last line, or else its first with at most seven after it.
-pub spec fn keeps_proposal_in_view(text: Str, review: Review) -> Bool {
-  suspect = review.proposal() else return true
-  line = "\nStep {review.steps.size + 1}: reject {review.survey.cite(suspect.fit.observation)}?"
-  text.ends_with(line) or (text.starts_with(line) and text.count("\n") <= 8)
-}
-
-fn status(review: Review) -> Text {
   // The question names the proposal, which is what `Review.reject` takes out.
+  claim if review.proposal() is some(suspect) { result.starts_with(question(review, suspect)) }
+
+  // However many warnings there are, the question is the last line or has at most seven after it.
   claim if review.proposal() is some(suspect) {
-    result.starts_with(
-      "Step {review.steps.size + 1}: reject {review.survey.cite(suspect.fit.observation)}?"
-    )
+    lines_after = result.bytes.parts('\n').size - 2  // The first two are a blank and the question.
+    result.ends_with(question(review, suspect)) or lines_after <= 7
   }
 
   // The engineer is never asked to reject a reading with no word of one that looks as bad or worse.
@@ -48,16 +28,47 @@ fn status(review: Review) -> Text {
   }
 
   claim if review.proposal() is none and not review.is_declined {
-    result == completion_text(review)
+    result.starts_with("\n{completion_lines(review).join("\n")}")
   }
 
-  if review.proposal() is some(suspect) { return proposal_text(review, suspect) }
-
-  if review.is_declined {
-    return "You kept the worst observation, so testing stops here. It distorts the others' residuals."
+  claim every trial in review.current.trials {
+    if control.is_suspect(trial, review.current.fits, review.criteria) {
+      result.contains("\n{point_warning(review.survey.points[trial.point].name)}")
+    }
   }
 
-  completion_text(review)
+  lines = if review.proposal() is some(suspect) {
+    proposal_lines(review, suspect)
+  } else if review.is_declined {
+    declined_lines() + point_warnings(review)
+  } else {
+    completion_lines(review) + point_warnings(review)
+  }
+
+  prove every line in point_warnings(review) { lines.has(line) }
+  prove every trial in review.current.trials {
+    if control.is_suspect(trial, review.current.fits, review.criteria) {
+      lines.has(point_warning(review.survey.points[trial.point].name))
+    }
+  }
+
+  text_of(lines)
+}
+
+// The text begins with a blank line, which sets it off from what came before.
+fn text_of(lines: [Text]) -> Text {
+  proved require lines.size > 0
+  claim result.starts_with("\n{lines[0]}") and result.ends_with("\n{lines[lines.size - 1]}")
+  claim every line in lines { result.contains("\n{line}") }
+  claim if have_no_breaks(lines) { result.bytes.parts('\n').size == 1 + lines.size }
+
+  "\n{lines.join("\n")}"
+}
+
+// The proposal's first line, with the break before it. It's written out apart from `headline`, so
+// that a slip there can't change the claims too.
+spec fn question(review: Review, suspect: Suspect) -> Text {
+  "\nStep {review.steps.size + 1}: reject {review.survey.cite(suspect.fit.observation)}?"
 }
 
 // Says whether another observation's normalized residual is at least as large, ignoring sign.
@@ -68,31 +79,44 @@ spec fn looks_as_bad(fit: Fit, suspect: Suspect) -> Bool {
     and w.abs() >= own.abs()
 }
 
-fn completion_text(review: Review) -> Text {
+// This is what lets the claims count items of a list as lines on the screen.
+spec fn have_no_breaks(lines: [Text]) -> Bool {
+  every line in lines { not line.has('\n') }
+}
+
+fn proposal_lines(review: Review, suspect: Suspect) -> List<Text> {
+  proved require snooping.is_worst_outlier(suspect, review.current.fits, review.criteria)
+  claim result.size > 0 and result[0] == headline(review, suspect)
+  claim result[result.size - 1] == headline(review, suspect) or result.size <= 1 + 7
+  claim have_no_breaks(result)
+  claim every line in reading_warnings(review, suspect) { result.has(line) }
+  claim every line in point_warnings(review) { result.has(line) }
+
+  warnings = reading_warnings(review, suspect) + point_warnings(review)
+  var lines = [headline(review, suspect)] + evidence(review, suspect) + warnings
+  if warnings.size > max_warnings_in_view { lines.push(headline(review, suspect)) }
+  lines
+}
+
+fn declined_lines() -> List<Text> {
+  ["You kept the worst observation, so testing stops here. It distorts the others' residuals."]
+}
+
+fn completion_lines(review: Review) -> List<Text> {
   proved require every fit in review.current.fits { not snooping.is_outlier(fit, review.criteria) }
 
   // It counts all that don't exceed the engineer's floor, and not just those with no redundancy.
   claim {
     skipped = review.current.fits.count(fit => not (fit.redundancy > review.criteria.floor))
     warning = "Too little redundancy to test: {skipped} of {review.current.fits.size}."
-    if skipped > 0 { result.ends_with(warning) }
+    if skipped > 0 { result.last() == some(warning) }
   }
 
   fits = review.current.fits
   untested = fits.count(fit => not review.criteria.can_test(fit))
   done = "Testing is complete: no tested observation is above {review.criteria.critical}."
-  if untested == 0 { return done }
-  "{done}\nToo little redundancy to test: {untested} of {fits.size}."
-}
-
-fn proposal_text(review: Review, suspect: Suspect) -> Text {
-  proved require snooping.is_worst_outlier(suspect, review.current.fits, review.criteria)
-  claim every fit in review.current.fits {
-    if looks_as_bad(fit, suspect) { result.contains(review.survey.cite(fit.observation)) }
-  }
-
-  lines = evidence(review, suspect) + warnings(review, suspect)
-  "{headline(review, suspect)}\n" + lines.join("\n")
+  if untested == 0 { return [done] }
+  [done, "Too little redundancy to test: {untested} of {fits.size}."]
 }
 
 fn headline(review: Review, suspect: Suspect) -> Text {
@@ -100,6 +124,8 @@ fn headline(review: Review, suspect: Suspect) -> Text {
 }
 
 fn evidence(review: Review, suspect: Suspect) -> List<Text> {
+  claim result.size == 2 and have_no_breaks(result)
+
   (survey, fit) = (review.survey, suspect.fit)
   unit = survey.observations[fit.observation].measurement.unit()
 
@@ -107,6 +133,8 @@ fn evidence(review: Review, suspect: Suspect) -> List<Text> {
   error = -fit.residual / fit.redundancy / unit.scale
   direction = if error > 0.0 { "large" } else { "small" }
 
+  prove not unit.symbol.has('\n') and not direction.has('\n')
+  prove not report.normalized_text(fit).has('\n')
   [
     "  Normalized residual {report.normalized_text(fit)}, redundancy {decimal(fit.redundancy, 3)}.",
     "  The reading looks {decimal(error.abs(), 1)} {unit.symbol} too {direction}.",
@@ -114,8 +142,9 @@ fn evidence(review: Review, suspect: Suspect) -> List<Text> {
 }
 
 // Names the other readings that may be the bad one.
-fn warnings(review: Review, suspect: Suspect) -> List<Text> {
+fn reading_warnings(review: Review, suspect: Suspect) -> List<Text> {
   proved require snooping.is_worst_outlier(suspect, review.current.fits, review.criteria)
+  claim have_no_breaks(result)
   claim every fit in review.current.fits {
     if looks_as_bad(fit, suspect) {
       any line in result { line.contains(review.survey.cite(fit.observation)) }
@@ -138,6 +167,8 @@ fn warnings(review: Review, suspect: Suspect) -> List<Text> {
   lines
 }
 
+// This and `worse_line` are functions for the sake of their claims. With their words written inside
+// `map`, the prover can't tell that each line of `reading_warnings` names its reading.
 fn alike_line(cited: Str) -> Text {
   claim result.contains(cited)
 
@@ -150,19 +181,17 @@ fn worse_line(cited: Str) -> Text {
   "  It may be dragged by {cited}, which is untested but looks worse."
 }
 
-// Returns a line for each suspect fixed point. Each begins with a line break, to follow the status.
-fn point_warnings(review: Review) -> Text {
+// Names the fixed points that are suspect.
+fn point_warnings(review: Review) -> List<Text> {
+  claim have_no_breaks(result)
   claim every trial in review.current.trials {
     if control.is_suspect(trial, review.current.fits, review.criteria) {
-      result.contains(point_line(review.survey.points[trial.point].name))
+      result.has(point_warning(review.survey.points[trial.point].name))
     }
   }
 
   control.suspects(review.current.trials, review.current.fits, review.criteria)
-    .map(point => point_line(review.survey.points[point].name))
-    .join("")
+    .map(point => point_warning(review.survey.points[point].name))
 }
 
-fn point_line(name: Str) -> Text {
-  "\n  Fixed point {name} may be wrong. Type f to see its test."
-}
+fn point_warning(name: Str) -> Text { "  Fixed point {name} may be wrong. Type f to see its test." }

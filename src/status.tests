@@ -22,7 +22,7 @@ test "a lone gross blunder is proposed, or else it's the one to check" (seed: u6
     suspect = review.proposal() else continue
     if suspect.size <= 100.0 { continue }
 
-    shown = status(review)
+    shown = render(review)
     expect shown.contains("reject line {index + 1} (") != shown.contains("Check line {index + 1} (")
   }
 }
@@ -80,8 +80,10 @@ test "at every step, the warnings agree with a plain model" (seed: u64) {
   criteria = Criteria { ..usual, floor: 0.001 + 0.8 * rng.float() }
   var review = Review.new(survey, criteria) catch _ { return }  // It may not converge.
   while review.proposal() is some(suspect) {
-    expect status(review).lines()[3..].map(line => copy line)
-      == expected_warnings(review, suspect.fit.observation, suspect.size)
+    // The warnings follow a blank line and the proposal's three.
+    lines = render(review).lines().map(line => copy line)
+    warnings = expected_warnings(review, suspect.fit.observation, suspect.size)
+    expect lines[4..] == if warnings.size > 5 { warnings + [lines[1]] } else { warnings }
 
     review.reject("") catch _ { return }  // What's left can be too weak to adjust.
   }
