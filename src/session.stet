@@ -19,6 +19,9 @@ table Command | label: Str {
   quit        | "[q]uit"
 }
 
+// A step that the engineer has asked for.
+type Request = reject | set_free(point: Size)
+
 // `list_only` means that the list was saved, but the cleaned network couldn't be. `cut_short` means
 // that the input ended before the engineer chose to save or quit.
 pub type Ending = saved | list_only(cause: Text) | quit | cut_short
@@ -89,7 +92,7 @@ pub fn run(edit review: Review, destination: Destination, cleaned: CleanedFile?)
   {
     while ask_command(review) is some(command) {
       match command {
-        :yes => reject(edit review)
+        :yes => take_step(edit review, :reject)
         :no => review.decline() catch _ { panic("no is only offered with a proposal") }
         :fixed => offer_fixed_points(edit review)
         :back => go_back(edit review)
@@ -156,21 +159,6 @@ spec fn just_said_yes() -> Bool {
     and (typed.trim().lower_ascii() == "y" or typed.trim().lower_ascii() == "yes")
 }
 
-fn reject(edit review: Review) {
-  :text(note) = dialog.ask("Your reason, if you know one?") else {
-    Console.print("Nothing was rejected.")
-    return
-  }
-
-  review.reject(note.trim()) catch refusal {
-    :unsolvable(cause) = refusal else panic("yes is only offered with a proposal")
-    Console.print("Refused. Without it, {cause.explain(review.survey)}.")
-    return
-  }
-
-  show_report(review)
-}
-
 fn offer_fixed_points(edit review: Review) {
   Console.print(report.fixed_point_table(review.survey, review.current, review.criteria).trim_end())
   answer = dialog.ask("Which point do you want to set free, if any?")
@@ -187,18 +175,29 @@ fn offer_fixed_points(edit review: Review) {
     return
   }
 
-  set_free(edit review, trial.point)
+  take_step(edit review, :set_free(trial.point))
 }
 
-fn set_free(edit review: Review, point: Size) {
+// Asks for the engineer's reason, and then takes the step or says why it's refused.
+fn take_step(edit review: Review, request: Request) {
+  (canceled, refused) = match request {
+    :reject => ("Nothing was rejected.", "Refused. Without it")
+    :set_free(_) => ("Nothing was set free.", "Refused. With it free")
+  }
+
   :text(note) = dialog.ask("Your reason, if you know one?") else {
-    Console.print("Nothing was set free.")
+    Console.print(canceled)
     return
   }
 
-  review.set_free(point, note.trim()) catch refusal {
-    :unsolvable(cause) = refusal else panic("only a point that was tried can be named")
-    Console.print("Refused. With it free, {cause.explain(review.survey)}.")
+  {
+    match request {
+      :reject => review.reject(note.trim())
+      :set_free(point) => review.set_free(point, note.trim())
+    }
+  } catch refusal {
+    :unsolvable(cause) = refusal else panic("only a proposal or a point that was tried is offered")
+    Console.print("{refused}, {cause.explain(review.survey)}.")
     return
   }
 
