@@ -1,52 +1,5 @@
 // The network's file as the review leaves it.
-import io
-import ./rejection_list { Destination, IsNetwork, is_not_network }
 import ./review { Review }
-
-pub data CleanedFile {
-  name: Text,  // As the engineer typed it.
-  path: Path,
-  original: Text,  // The network's text, as it was read at the start.
-}
-
-pub data IsList {}
-
-IsList is Shown {
-  fn text(self) -> LogLine { "the cleaned network can't be saved over the list" }
-}
-
-// `list` is where the list has just been saved. What it says of replacing a file goes for this too.
-pub fn CleanedFile.save(self, review: Review, list: Destination) {
-  claim if not list.may_replace { io.save never called }
-
-  // The only call that can replace a file is made after a fresh look at what that file is.
-  claim never uses files except [files.read, io.save, io.save_new]
-  claim before io.save(path, _) {
-    path == @path
-      and is_not_network(list.network, path)
-      and last io.is_same_file(first, second) returned false
-      and first == list.path
-      and second == path
-  }
-
-  // Success means that this review's cleaned network has been written, and nothing else.
-  claim before io.save(_, bytes) { is_cleaned(@original, review, bytes) }
-  claim before io.save_new(path, bytes) { path == @path and is_cleaned(@original, review, bytes) }
-  claim if succeeds { io.save returned _ or io.save_new returned _ }
-
-  if list.network.is_at(@path) { fail IsNetwork { output: :cleaned } }
-  if io.is_same_file(list.path, @path) { fail IsList {} }
-
-  text = render(@original, review)
-  if list.may_replace { io.save(@path, text) } else { io.save_new(@path, text) }
-}
-
-spec fn is_cleaned(original: Str, review: Review, bytes: [u8]) -> Bool {
-  last render(source, rendered) returned text
-    and source == original
-    and identical(rendered, review)
-    and bytes == text.bytes
-}
 
 // `original` is the text that the review's network was read from.
 pub fn render(original: Str, review: Review) -> Text {

@@ -1,22 +1,24 @@
 // The command: its arguments, its files and its exit codes.
 import cli
-import file_details
 import io
 import system
-import unix { FileInfo }
 import user
-import ./cleaned_network { CleanedFile, IsList }
 import ./dialog
 import ./network { Network }
 import ./network_file
-import ./rejection_list { Destination, IsNetwork, NetworkFile, Output }
 import ./review { Review }
+import ./saving { Destinations }
 import ./session
 import ./snooping { Criteria, CriticalValue, Floor }
 
 // Saving the list and the cleaned network are the only ways that a file is changed. What the pager
 // does is its own affair.
-claim never uses files except [files.read, Destination.save, CleanedFile.save, user.any_pager]
+claim never uses files except [
+  files.read,
+  Destinations.save_list,
+  Destinations.save_cleaned,
+  user.any_pager,
+]
 
 // Finds the bad readings in a survey control network, one rejection at a time.
 data Options {
@@ -52,102 +54,13 @@ fn read_network(file: cli.File) -> (Text, Network) {
   (text, survey)
 }
 
-fn check_folder(file: cli.File, output: Output) {
-  path = file.path()
-
-  // A path that ends in . or .. has no name, and can only be a folder.
-  if path.name() is none or io.stat(path)?.kind is some(:folder) {
-    fail CannotStart { message: "{file} is a folder, and {output.title} needs a file's name" }
-  }
-
-  if not has_folder(path) {
-    fail CannotStart { message: "the folder for {file} is missing, or isn't a folder" }
-  }
-}
-
-// Says whether there's a folder to hold a file at this path.
-fn has_folder(path: Path) -> Bool {
-  if io.stat(path) is not none { return true }
-
-  // A save goes where a link leads. One into a missing folder can't be followed, and is denied.
-  var target = copy path
-  if io.exists(path) {
-    target = file_details.resolve_link(path) catch io.Error { reason: :denied | :not_folder, .. } {
-      return false
-    }
-  }
-
-  // The limits in package.stet list the file and not its folder, so `io.stat` can't look at that.
-  not target.display().ends_with("/")
-    and FileInfo.open_parent(target, :read) is not :failed(:missing | :not_folder)
-}
-
-fn check_may_save_over(file: cli.File, output: Output, network: NetworkFile, may_replace: Bool) {
-  if network.is_at(file.path()) { fail CannotStart { message: "{IsNetwork { output }}" } }
-  if io.exists(file.path()) and not may_replace {
-    fail CannotStart { message: "{file} exists. To save over it, pass --replace" }
-  }
-}
-
-// A name that can't be used is best refused before the engineer has done any work.
-fn choose_destination(options: Options) -> Destination {
-  claim if succeeds {
-    result.path == options.rejections.path()
-      and result.network.path == options.network.path()
-      and result.may_replace == options.replace
-  }
-
-  {
-    check_folder(options.rejections, :list)
-    path = options.network.path()
-    destination = Destination {
-      path: options.rejections.path(),
-      may_replace: options.replace,
-      network: NetworkFile { path, opened: io.open(path) },
-    }
-
-    check_may_save_over(options.rejections, :list, destination.network, options.replace)
-    destination
-  } catch io.Error(e) {
-    fail CannotStart { message: "{e}" }
-  }
-}
-
-fn choose_cleaned(options: Options, list: Destination, original: Str) -> CleanedFile? {
-  claim if succeeds { is_as_asked(result, options, original) }
-
-  file = try options.clean
-  {
-    check_folder(file, :cleaned)
-    check_may_save_over(file, :cleaned, list.network, options.replace)
-    if is_one_place(list.path, file.path()) { fail CannotStart { message: "{IsList {}}" } }
-  } catch io.Error(e) {
-    fail CannotStart { message: "{e}" }
-  }
-
-  CleanedFile { name: file.text(), path: file.path(), original }
-}
-
-spec fn is_as_asked(cleaned: CleanedFile?, options: Options, original: Str) -> Bool {
-  named = options.clean else return cleaned is none
-  cleaned is some(file) and file.path == named.path() and file.original == original
-}
-
-// Says whether these paths lead to one file, by any kind of link. It needn't be there yet.
-fn is_one_place(first: Path, second: Path) -> Bool {
-  if io.is_same_file(first, second) { return true }
-
-  (one, other) = (file_details.resolve_link(first), file_details.resolve_link(second))
-  io.is_within(one, other) and io.is_within(other, one)
-}
-
 fn report_error(exit_code: u8, message: Str) -> u8 {
   io.report(exit_code, "blunder-review: {system.unquoted_line(message)}")
 }
 
 fn main() -> u8 {
   // The review is of the file that was named, by the engineer's own critical value and floor.
-  claim before session.run(review, _, _) {
+  claim before session.run(review, _) {
     any cli.read<Options>(_, _, _, _, _) returned options {
       review.criteria.critical == options.critical
         and review.criteria.floor == options.floor
@@ -158,24 +71,25 @@ fn main() -> u8 {
     }
   }
 
-  // The list goes to the file that was named, and replaces one only if the engineer said so.
-  claim before session.run(_, destination, _) {
+  // The files go where they were named, and replace others only if the engineer said so.
+  claim before session.run(_, destinations) {
     any cli.read<Options>(_, _, _, _, _) returned options {
-      destination.path == options.rejections.path()
-        and destination.network.path == options.network.path()
-        and destination.may_replace == options.replace
+      destinations.list == options.rejections.path()
+        and destinations.network.path == options.network.path()
+        and destinations.may_replace == options.replace
     }
   }
 
-  claim before session.run(_, destination, _) {
-    any choose_destination(_) returned chosen { identical(chosen, destination) }
+  claim before session.run(_, destinations) {
+    any saving.choose(_, _, _, _, _) returned chosen { identical(chosen, destinations) }
   }
 
   // There's a cleaned network just if one was named, and it's made from the text that's reviewed.
-  claim before session.run(review, _, cleaned) {
+  claim before session.run(review, destinations) {
     any cli.read<Options>(_, _, _, _, _) returned options {
       any read_network(_) returned (text, survey) {
-        identical(survey, review.survey) and is_as_asked(cleaned, options, text)
+        identical(survey, review.survey)
+          and saving.is_as_asked(destinations.cleaned, options.clean, text)
       }
     }
   }
@@ -187,11 +101,19 @@ fn main() -> u8 {
 
   options = cli.read<Options>("blunder-review") catch e { return cli.report(e) }
   (text, survey) = read_network(options.network) catch e { return report_error(2, e.message) }
-  destination = choose_destination(options) catch e { return report_error(2, e.message) }
-  cleaned = choose_cleaned(options, destination, text) catch e { return report_error(2, e.message) }
+  destinations = saving.choose(
+    options.network,
+    text,
+    list: options.rejections,
+    cleaned: options.clean,
+    may_replace: options.replace,
+  ) catch e {
+    return report_error(2, e.message)
+  }
+
   criteria = Criteria { critical: options.critical, floor: options.floor }
   var review = Review.new(survey, criteria) catch e { return report_error(2, e.explain(survey)) }
-  ending = dialog.shielded(() => session.run(edit review, destination, cleaned)) catch lost {
+  ending = dialog.shielded(() => session.run(edit review, destinations)) catch lost {
     return report_error(1, "nothing was saved: {lost.cause}")
   }
 

@@ -1,68 +1,9 @@
 // The list of rejections and freed points that the engineer saves, as CSV.
 import csv
-import io
 import ./adjustment { Fit, Trial }
 import ./network { Unit }
 import ./report { decimal }
 import ./review { Review }
-
-// `opened` tells the network's file by its identity, in case it's renamed during the review. While
-// it's open, no other file can be given that identity.
-pub data NetworkFile { path: Path, opened: io.File }
-
-pub data Destination { path: Path, may_replace: Bool, network: NetworkFile }
-
-// The files that a review saves. A refusal calls each by its name, or by what it would hold.
-pub table Output | title: LogLine        | contents: LogLine {
-  list           | "the list"            | "the rejections"
-  cleaned        | "the cleaned network" | "the cleaned network"
-}
-
-pub data IsNetwork { output: Output }
-
-IsNetwork is Shown {
-  fn text(self) -> LogLine { "{@output.contents} can't be saved over the network" }
-}
-
-// Says whether this path leads to the network's file. The answer can change during a review, as
-// files are moved and folders or links are made.
-pub fn NetworkFile.is_at(self, path: Path) -> Bool {
-  claim if succeeds and not result {
-    any io.is_same_file(first, second) returned false { first == @path and second == path }
-  }
-
-  if io.is_same_file(@path, path) { return true }
-  io.stat(path) is some(now) and now.is_same_file(@opened.stat())
-}
-
-pub spec fn is_not_network(network: NetworkFile, path: Path) -> Bool {
-  last NetworkFile.is_at(asked, at) returned false and identical(asked, network) and at == path
-}
-
-pub fn Destination.save(self, review: Review) {
-  claim if not @may_replace { io.save never called }
-
-  // The only call that can replace a file is made after a fresh look at what that file is.
-  claim never uses files except [files.read, io.save, io.save_new]
-  claim before io.save(path, _) { path == @path and is_not_network(@network, path) }
-
-  // Success means that this review's list has been written, and nothing else.
-  claim before io.save(_, bytes) { is_list_of(review, bytes) }
-  claim before io.save_new(path, bytes) { path == @path and is_list_of(review, bytes) }
-  claim if succeeds { io.save returned _ or io.save_new returned _ }
-
-  if @network.is_at(@path) { fail IsNetwork { output: :list } }
-
-  // Without a byte-order mark, Excel garbles letters that aren't ASCII.
-  text = "\u{feff}{render(review)}"
-  if @may_replace { io.save(@path, text) } else { io.save_new(@path, text) }
-}
-
-spec fn is_list_of(review: Review, bytes: [u8]) -> Bool {
-  last render(rendered) returned text
-    and identical(rendered, review)
-    and bytes == "\u{feff}{text}".bytes
-}
 
 pub fn render(review: Review) -> Text {
   // The header is followed by `rows`, each once and in order.

@@ -1,11 +1,11 @@
 // The conversation with the engineer.
 import io
 import printf
-import ./cleaned_network { CleanedFile }
 import ./dialog
-import ./rejection_list { Destination }
+import ./rejection_list
 import ./report
 import ./review { Review }
+import ./saving { Destinations }
 import ./status
 
 // Each is typed as its name or its first letter.
@@ -26,7 +26,7 @@ type Request = reject | set_free(point: Size)
 // that the input ended before the engineer chose to save or quit.
 pub type Ending = saved | list_only(cause: Text) | quit | cut_short
 
-pub fn run(edit review: Review, destination: Destination, cleaned: CleanedFile?) -> Ending {
+pub fn run(edit review: Review, destinations: Destinations) -> Ending {
   // Nothing is rejected unless the engineer's last command was yes.
   claim before Review.reject(_, _) { last read_command returned some(:yes) }
 
@@ -58,25 +58,27 @@ pub fn run(edit review: Review, destination: Destination, cleaned: CleanedFile?)
     last ask_command(shown) returned some(:back) and identical(shown, undoing)
   }
 
-  claim if succeeds and result is :saved | :list_only(_) { Destination.save returned _ }
-  claim if succeeds and result is :saved { cleaned is none or CleanedFile.save returned _ }
+  claim if succeeds and result is :saved | :list_only(_) { Destinations.save_list returned _ }
+  claim if succeeds and result is :saved {
+    destinations.cleaned is none or Destinations.save_cleaned returned _
+  }
 
   // What's saved is the state that the engineer was looking at, and it goes where they asked.
-  claim before Destination.save(to, saving) {
-    identical(to, destination)
+  claim before Destinations.save_list(to, listing) {
+    identical(to, destinations)
       and last ask_command(shown) returned some(:save)
-      and identical(shown, saving)
+      and identical(shown, listing)
   }
 
   // The cleaned network is saved only once the list has been, and is of the same state.
-  claim before CleanedFile.save(file, cleaning, list) {
-    identical(some(file), cleaned)
-      and last Destination.save(to, saved) returned _
-      and identical(to, list)
+  claim before Destinations.save_cleaned(beside, file, cleaning) {
+    identical(some(file), destinations.cleaned)
+      and last Destinations.save_list(to, saved) returned _
+      and identical(to, beside)
       and identical(saved, cleaning)
   }
 
-  claim if fails or result is :quit | :cut_short { CleanedFile.save never called }
+  claim if fails or result is :quit | :cut_short { Destinations.save_cleaned never called }
 
   // Quitting drops no step unless the engineer has just agreed to that.
   claim if succeeds and result is :quit {
@@ -97,7 +99,7 @@ pub fn run(edit review: Review, destination: Destination, cleaned: CleanedFile?)
         :fixed => offer_fixed_points(edit review)
         :back => go_back(edit review)
         :report => show_report(review)
-        :save => if save(review, destination) { return save_cleaned(review, destination, cleaned) }
+        :save => if save_list(review, destinations) { return save_cleaned(review, destinations) }
         :quit => if confirm_quit(review) { return :quit }
       }
     }
@@ -210,8 +212,8 @@ fn go_back(edit review: Review) {
 }
 
 // Returns false if it couldn't, and then prints the list so that the work isn't lost.
-fn save(review: Review, destination: Destination) -> Bool {
-  destination.save(review) catch e {
+fn save_list(review: Review, destinations: Destinations) -> Bool {
+  destinations.save_list(review) catch e {
     print_list(review)
     io.print_error("That list wasn't saved: {e}")
     return false
@@ -221,9 +223,9 @@ fn save(review: Review, destination: Destination) -> Bool {
   true
 }
 
-fn save_cleaned(review: Review, list: Destination, cleaned: CleanedFile?) -> Ending {
-  file = cleaned else return :saved
-  file.save(review, list) catch e { return :list_only("{e}") }
+fn save_cleaned(review: Review, destinations: Destinations) -> Ending {
+  file = destinations.cleaned else return :saved
+  destinations.save_cleaned(file, review) catch e { return :list_only("{e}") }
   Console.print("Saved the cleaned network as {file.name}.")
   :saved
 }
