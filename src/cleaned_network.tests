@@ -1,8 +1,6 @@
 import random
-import ./samples { network_of }
+import ./samples { network_of, usual }
 import ./snooping { Criteria }
-
-const usual = Criteria { critical: snooping.default_critical, floor: snooping.default_floor }
 
 fn review_of(text: Str) -> Review { Review.new(network_of(text), usual) }
 

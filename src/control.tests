@@ -1,6 +1,5 @@
 import ./least_squares { Shift }
-
-const usual = Criteria { critical: snooping.default_critical, floor: snooping.default_floor }
+import ./samples { usual }
 
 // The points are numbered from 0. Each pair is a reading's normalized residual and its redundancy.
 fn suspects_among(scores: [F64?], pairs: [(F64?, F64)]) -> List<Size> {

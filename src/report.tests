@@ -1,7 +1,5 @@
 import ./adjustment { adjust }
-import ./samples { bridge }
-
-const usual = Criteria { critical: snooping.default_critical, floor: snooping.default_floor }
+import ./samples { bridge, usual }
 
 // Its numbers were checked against a separate program, with dense matrices and numerical slopes.
 const bridge_report: [u8] = embed "../test/bridge.report"

@@ -1,7 +1,5 @@
 import random
-import ./samples { bridge, network_of, random_control, random_network }
-
-const usual = Criteria { critical: snooping.default_critical, floor: snooping.default_floor }
+import ./samples { bridge, network_of, random_control, random_network, usual }
 
 fn Review.proposed_line(self) -> Int? {
   @survey.observations[(try @proposal()).fit.observation].line

@@ -1,9 +1,13 @@
-// Networks for the other modules' tests.
+// Networks and criteria for the other modules' tests.
 import math { tau }
 import random
 import ./adjustment
 import ./network { Measurement, Network, Observation, Point, Position }
 import ./network_file
+import ./snooping { Criteria }
+
+// What a review uses if it's given no options.
+pub const usual = Criteria { critical: snooping.default_critical, floor: snooping.default_floor }
 
 const bridge_file: [u8] = embed "../examples/bridge.net"
 

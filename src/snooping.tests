@@ -1,8 +1,6 @@
 import random
 import ./adjustment { adjust }
-import ./samples { bridge, random_network }
-
-const usual = Criteria { critical: default_critical, floor: default_floor }
+import ./samples { bridge, random_network, usual }
 
 // Takes pairs of a normalized residual and a redundancy number.
 fn fits_of(pairs: [(F64, F64)]) -> List<Fit> {

@@ -1,10 +1,8 @@
 import math { pi, tau }
 import random
 import ./network { Observation }
-import ./samples { random_network, true_value }
+import ./samples { random_network, true_value, usual }
 import ./snooping { Criteria }
-
-const usual = Criteria { critical: snooping.default_critical, floor: snooping.default_floor }
 
 test "a lone gross blunder is proposed, or else it's the one to check" (seed: u64) {
   var rng = random.new(seed)
