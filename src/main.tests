@@ -863,17 +863,6 @@ test "a freed point is guarded as a rejection is" with scenarios {
   })
 }
 
-// Returns `samples.disturbed` with other values for its readings.
-fn site(values: Str) -> Text {
-  var lines = samples.disturbed.lines().map(line => copy line)
-  for i, value in values.words().list() {
-    words = lines[6 + i].words().map(word => copy word)
-    lines[6 + i] = lines[6 + i].replace(words[words.size - 2], value)
-  }
-
-  lines.join("\n")
-}
-
 fn conversation_on(network: Str, answers: Str, options: Str = "") -> Text {
   write_file("bridge.net", network)
   conversation(answers, options)
@@ -913,14 +902,29 @@ test "a disturbed point is named, tested and set free" with scenarios {
 
 test "a point can be set free after no, and going back undoes one and then the other"
     with scenarios {
-  values = """
-    361.744 454.308 363.120 349.879 322.357 542.864 243.904 564.031
-    47-36-50.3 66-48-15.0 46-14-53.9 37-13-56.8 210-42-20.3 169-43-14.4
+  // B has been moved by some 60 mm. The readings are all good.
+  network = """
+    fixed A 1000.000 1000.000
+    fixed B 1620.460 1085.300
+    fixed C 1710.400 1560.900
+    fixed D 905.800 1480.600
+    point P 1215 1291
+    point Q 1440 1385
+    distance A P 361.744 3
+    distance B P 454.308 3
+    distance D P 363.120 3
+    distance B Q 349.879 3
+    distance C Q 322.357 3
+    distance D Q 542.864 3
+    distance P Q 243.904 3
+    distance C P 564.031 3
+    angle A D P 47-36-50.3 2
+    angle B A Q 66-48-15.0 2
+    angle C B Q 46-14-53.9 2
+    angle D C P 37-13-56.8 2
+    angle P A Q 210-42-20.3 2
+    angle Q P C 169-43-14.4 2
     """
-
-  network = site(values)
-    .replace("1620.500 1085.250", "1620.460 1085.300")
-    .replace("1710.460 1560.850", "1710.400 1560.900")
 
   proposal = """
     Step 1: reject line 8 (distance B P)?
@@ -960,12 +964,7 @@ test "a point can be set free after no, and going back undoes one and then the o
 
 test "a freed point counts as a step, and is printed with the rejections if the input ends"
     with scenarios {
-  values = """
-    361.706 454.304 363.115 349.883 322.359 542.866 243.909 564.035
-    47-36-48.9 66-48-14.7 46-14-50.8 37-13-51.6 210-42-20.0 169-43-13.1
-    """
-
-  network = site(values)
+  network = samples.disturbed_and_misread
 
   with_tool(() => {
     expect conversation_on(network, "f\nC\nkerb relaid\ny\nwrong prism\n") == """
@@ -1001,15 +1000,29 @@ test "a freed point counts as a step, and is printed with the rejections if the 
 
 test "a suspect shows when testing is complete, and the last two fixed points aren't offered"
     with scenarios {
-  values = """
-    361.745 454.310 363.115 349.885 322.357 542.864 243.906 564.034
-    47-36-47.8 66-48-14.7 46-14-50.7 37-13-53.0 210-42-19.1 169-43-13.6
+  // B is some 10 mm out, which is too little to get any reading proposed.
+  network = """
+    fixed A 1000.000 1000.000
+    fixed B 1620.504 1085.238
+    fixed C 1710.400 1560.900
+    point D 906 1481
+    point P 1215 1291
+    point Q 1440 1385
+    distance A P 361.745 3
+    distance B P 454.310 3
+    distance D P 363.115 3
+    distance B Q 349.885 3
+    distance C Q 322.357 3
+    distance D Q 542.864 3
+    distance P Q 243.906 3
+    distance C P 564.034 3
+    angle A D P 47-36-47.8 2
+    angle B A Q 66-48-14.7 2
+    angle C B Q 46-14-50.7 2
+    angle D C P 37-13-53.0 2
+    angle P A Q 210-42-19.1 2
+    angle Q P C 169-43-13.6 2
     """
-
-  network = site(values)
-    .replace("1620.500 1085.250", "1620.504 1085.238")
-    .replace("1710.460 1560.850", "1710.400 1560.900")
-    .replace("fixed D 905.800 1480.600", "point D 906 1481")
 
   with_tool(() => {
     expect conversation_on(network, "f\nB\n\nf\nq\ny\n") == """
@@ -1036,12 +1049,29 @@ test "a suspect shows when testing is complete, and the last two fixed points ar
 
 test "a bad reading leaves the points unsuspected, and only a fixed point's exact name is taken"
     with scenarios {
-  values = """
-    361.747 454.305 363.117 349.881 322.358 542.913 243.907 564.030
-    47-36-48.9 66-48-13.3 46-14-51.1 37-13-53.7 210-42-18.2 169-43-16.2
+  // The fixed points are sound, and the distance from D to Q is some 50 mm too long.
+  network = """
+    fixed A 1000.000 1000.000
+    fixed B 1620.500 1085.250
+    fixed C 1710.400 1560.900
+    fixed D 905.800 1480.600
+    point P 1215 1291
+    point Q 1440 1385
+    distance A P 361.747 3
+    distance B P 454.305 3
+    distance D P 363.117 3
+    distance B Q 349.881 3
+    distance C Q 322.358 3
+    distance D Q 542.913 3
+    distance P Q 243.907 3
+    distance C P 564.030 3
+    angle A D P 47-36-48.9 2
+    angle B A Q 66-48-13.3 2
+    angle C B Q 46-14-51.1 2
+    angle D C P 37-13-53.7 2
+    angle P A Q 210-42-18.2 2
+    angle Q P C 169-43-16.2 2
     """
-
-  network = site(values).replace("1710.460 1560.850", "1710.400 1560.900")
 
   proposal = """
     Step 1: reject line 12 (distance D Q)?
@@ -1159,14 +1189,29 @@ test "a point can't be set free without two observations to spare" with scenario
 
 test "a rejected reading stays out, and a point that's no suspect can be set free too"
     with scenarios {
-  values = """
-    361.743 454.307 363.117 349.882 322.352 542.865 243.910 564.033
-    47-36-52.0 66-49-26.9 46-14-51.0 37-13-54.7 210-42-17.4 169-43-16.2
+  // D has been moved by some 40 mm, and the angle at B is over a minute out.
+  network = """
+    fixed A 1000.000 1000.000
+    fixed B 1620.500 1085.250
+    fixed C 1710.400 1560.900
+    fixed D 905.830 1480.630
+    point P 1215 1291
+    point Q 1440 1385
+    distance A P 361.743 3
+    distance B P 454.307 3
+    distance D P 363.117 3
+    distance B Q 349.882 3
+    distance C Q 322.352 3
+    distance D Q 542.865 3
+    distance P Q 243.910 3
+    distance C P 564.033 3
+    angle A D P 47-36-52.0 2
+    angle B A Q 66-49-26.9 2
+    angle C B Q 46-14-51.0 2
+    angle D C P 37-13-54.7 2
+    angle P A Q 210-42-17.4 2
+    angle Q P C 169-43-16.2 2
     """
-
-  network = site(values)
-    .replace("1710.460 1560.850", "1710.400 1560.900")
-    .replace("905.800 1480.600", "905.830 1480.630")
 
   points = """
     Fixed point  Shift east  Shift north  Score
@@ -1216,18 +1261,11 @@ test "a rejected reading stays out, and a point that's no suspect can be set fre
   })
 }
 
-// The ticket's network. C has been disturbed, and the distance from A to P is a blunder.
-fn site_to_clean() -> Text {
-  site("""
-    361.706 454.304 363.115 349.883 322.359 542.866 243.909 564.035
-    47-36-48.9 66-48-14.7 46-14-50.8 37-13-51.6 210-42-20.0 169-43-13.1
-    """)
-    + "\n"
-}
+const site = "{samples.disturbed_and_misread}\n"
 
 fn with_site(scene: fn()) {
   with_tool(() => {
-    write_file("site.net", site_to_clean())
+    write_file("site.net", site)
     scene()
   })
 }
@@ -1269,8 +1307,8 @@ test "--clean saves the cleaned network too, and adds just one line to the outpu
     expect run_command("site.net out.csv --clean {name}", input: answers)
       == CommandResult { stdout: "{plain}Saved the cleaned network as {name}.\n" }
     expect read_file("out.csv") == read_file("plain.csv")
-    expect read_file(name.trim_prefix("./")) == with_both_changes(site_to_clean())
-    expect read_file("site.net") == site_to_clean()
+    expect read_file(name.trim_prefix("./")) == with_both_changes(site)
+    expect read_file("site.net") == site
     expect_both_faults_gone(name)
   })
 }
@@ -1278,8 +1316,7 @@ test "--clean saves the cleaned network too, and adds just one line to the outpu
 test "the cleaned network keeps the file's layout, and has no trace of an undone step"
     with scenarios {
   network = "\u{feff}distance A P 361.706 3  # taped\r\n\r\n# fixed points\r\n"
-    + site_to_clean()
-      .trim_end()
+    + site.trim_end()
       .replace("distance A P 361.706 3\n", "")
       .replace("fixed C 1710.460 1560.850", "  fixed C 1710.460 1560.850  # fixed in 2019")
       .replace("\n", "\r\n")
@@ -1310,7 +1347,7 @@ test "quitting or the end of the input writes neither file, and no steps give a 
     ended = run_command(command, input: "n\ns\n")
     expect ended.exit_code == 0
       and ended.stdout.ends_with("Saved 0 rejections.\nSaved the cleaned network as clean.net.\n")
-    expect read_file("clean.net") == site_to_clean()
+    expect read_file("clean.net") == site
   })
 }
 
@@ -1336,7 +1373,7 @@ test "a name that the list can't have is refused for the cleaned network too" wi
     }
 
     expect read_file("out.csv") is none and read_file("kept/old.net") == "# last week\n"
-    expect read_file("site.net") == site_to_clean()
+    expect read_file("site.net") == site
   })
 }
 
@@ -1369,7 +1406,7 @@ test "the cleaned network waits for the list, and is made from the text that was
     scenarios.remove_file("out.csv")
     review.type_text("s\n")
     expect review.wait_for_exit(1s) == 0
-    expect read_file("clean.net") == after_first_rejection(site_to_clean())
+    expect read_file("clean.net") == after_first_rejection(site)
   })
 }
 
@@ -1385,7 +1422,7 @@ test "of two reviews that clean to one name, the later saves just its list" with
     expect slow.stderr()
       == "blunder-review: the cleaned network wasn't saved: \"clean.net\": it already exists\n"
     expect (read_file("out.csv") else "").ends_with(": mine\n")
-    expect read_file("clean.net") == site_to_clean()
+    expect read_file("clean.net") == site
   })
 }
 
@@ -1400,11 +1437,11 @@ test "whatever fails, each file is whole, and the cleaned network is never ahead
     })
 
     has_list = read_file("out.csv") == read_file("plain.csv")
-    has_both = has_list and read_file("clean.net") == after_first_rejection(site_to_clean())
+    has_both = has_list and read_file("clean.net") == after_first_rejection(site)
     expect has_list or read_file("out.csv") == "old"
     expect has_both or read_file("clean.net") == "old"
     expect has_both or ended.exit_code != 0
-    expect read_file("site.net") == site_to_clean()
+    expect read_file("site.net") == site
   })
 }
 

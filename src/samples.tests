@@ -116,6 +116,30 @@ pub const disturbed = """
   angle Q P C 169-43-13.2 2
   """
 
+// The same site, measured again. This time the distance from A to P is some 40 mm too short.
+pub const disturbed_and_misread = """
+  fixed A 1000.000 1000.000
+  fixed B 1620.500 1085.250
+  fixed C 1710.460 1560.850
+  fixed D 905.800 1480.600
+  point P 1215 1291
+  point Q 1440 1385
+  distance A P 361.706 3
+  distance B P 454.304 3
+  distance D P 363.115 3
+  distance B Q 349.883 3
+  distance C Q 322.359 3
+  distance D Q 542.866 3
+  distance P Q 243.909 3
+  distance C P 564.035 3
+  angle A D P 47-36-48.9 2
+  angle B A Q 66-48-14.7 2
+  angle C B Q 46-14-50.8 2
+  angle D C P 37-13-51.6 2
+  angle P A Q 210-42-20.0 2
+  angle Q P C 169-43-13.1 2
+  """
+
 // The distances from A and B are too short to meet, so only the one from C, on line 9, holds P.
 pub const held_by_a_blunder = """
   fixed A 0 0
