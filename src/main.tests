@@ -5,16 +5,42 @@ import server/scenarios {
   write_file,
 }
 import ./adjustment
-import ./samples
+import ./samples { bridge_text }
 
 const bridge: [u8] = embed "../examples/bridge.net"
 
+// Runs a scene on a machine that has the tool, and the bridge's network as bridge.net.
 fn with_tool(scene: fn()) {
   scenarios.run(main, autostart: false, files: [("bridge.net", bridge)], scene)
 }
 
 fn cannot_start(message: Str) -> CommandResult {
   CommandResult { exit_code: 2, stderr: "blunder-review: {message}\n" }
+}
+
+// Reviews this network as site.net, with out.csv for the list.
+fn run_review(network: Str, answers: Str, options: Str) -> CommandResult {
+  write_file("site.net", network)
+  run_command("site.net out.csv {options}", input: answers)
+}
+
+// Returns what the tool prints for these answers, with each report cut down to its first line.
+fn conversation(network: Str, answers: Str, options: Str = "") -> Text {
+  var kept = "", is_in_report = false, blanks = 0
+  for line in run_review(network, answers, options).stdout.lines() {
+    if not is_in_report and not line.is_empty() { kept.add("{line}\n") }
+    if line.starts_with("Observations:") { (is_in_report, blanks) = (true, 0) }
+    if line.is_empty() { blanks += 1 }
+    if blanks == 3 { is_in_report = false }
+  }
+
+  kept
+}
+
+// Returns the list, if there is one, after a review that has to end with exit code 0.
+fn saved_after(network: Str, answers: Str) -> Text? {
+  expect run_review(network, answers, "--replace").exit_code == 0
+  read_file("out.csv")
 }
 
 test "the report uses the critical value and the floor that were given" with scenarios {
@@ -46,19 +72,6 @@ test "a file that's missing, has a mistake or can't be adjusted is refused" with
   })
 }
 
-// Returns what the tool prints for these answers, with each report cut down to its first line.
-fn conversation(answers: Str, options: Str = "") -> Text {
-  var kept = "", is_in_report = false, blanks = 0
-  for line in run_command("bridge.net out.csv {options}", input: answers).stdout.lines() {
-    if not is_in_report and not line.is_empty() { kept.add("{line}\n") }
-    if line.starts_with("Observations:") { (is_in_report, blanks) = (true, 0) }
-    if line.is_empty() { blanks += 1 }
-    if blanks == 3 { is_in_report = false }
-  }
-
-  kept
-}
-
 const whole = "Observations: 20  Rejected: 0  Unknowns: 8"
 const without_one = "Observations: 19  Rejected: 1  Unknowns: 8"
 const first_proposal = """
@@ -76,7 +89,7 @@ const second_proposal = """
 
 test "each rejection is confirmed, and followed by a new report" with scenarios {
   with_tool(
-    () => expect conversation("y\nwrong prism\n YES \n\n") == """
+    () => expect conversation(bridge_text(), "y\nwrong prism\n YES \n\n") == """
       {whole}
       {first_proposal}
       Your reason, if you know one?
@@ -106,18 +119,18 @@ fn completed(critical: Str, untested: Int) -> Text {
 test "the verdict has the critical value that was given, and counts all under the floor"
     with scenarios {
   with_tool(() => {
-    expect conversation("", "--critical 12.5") == completed("12.5", 2)
+    expect conversation(bridge_text(), "", "--critical 12.5") == completed("12.5", 2)
 
     // The worst observation, at -11.87, is among the nine that this floor hides.
-    expect conversation("", "--critical 10 --floor 0.6") == completed("10", 9)
-    expect conversation("", "--floor 0.95") == completed("3.29", 20)
+    expect conversation(bridge_text(), "", "--critical 10 --floor 0.6") == completed("10", 9)
+    expect conversation(bridge_text(), "", "--floor 0.95") == completed("3.29", 20)
   })
 }
 
 test "the verdict has no warning if every observation was tested" with scenarios {
   with_tool(() => {
-    write_file("bridge.net", "fixed A 0 0\nfixed B 100 0\ndistance A B 100.006 3\n")
-    expect conversation("", "--critical 2.5") == """
+    network = "fixed A 0 0\nfixed B 100 0\ndistance A B 100.006 3\n"
+    expect conversation(network, "", "--critical 2.5") == """
       Observations: 1  Rejected: 0  Unknowns: 0
       Testing is complete: no tested observation is above 2.5.
       [r]eport, [s]ave and finish, [q]uit?
@@ -128,7 +141,7 @@ test "the verdict has no warning if every observation was tested" with scenarios
 
 test "going back undoes a decline, and then a rejection" with scenarios {
   with_tool(
-    () => expect conversation("y\n\nn\nb\nb\n") == """
+    () => expect conversation(bridge_text(), "y\n\nn\nb\nb\n") == """
       {whole}
       {first_proposal}
       Your reason, if you know one?
@@ -148,15 +161,14 @@ test "going back undoes a decline, and then a rejection" with scenarios {
 test "nothing but a finished yes rejects an observation" with scenarios {
   with_tool(() => {
     for answers in ["\n\n", "yep\n\n", "b\n\n", "n\ny\n\n", "y\n"] {
-      expect not conversation(answers).contains("Rejected: 1")
+      expect not conversation(bridge_text(), answers).contains("Rejected: 1")
     }
   })
 }
 
 test "a refused step is explained, and the review goes on" with scenarios {
   with_tool(() => {
-    write_file("bridge.net", samples.held_by_a_blunder)
-    printed = conversation("y\n\nr\n")
+    printed = conversation(samples.held_by_a_blunder, "y\n\nr\n")
     expect printed.contains("Refused. Without it, the adjustment doesn't converge")
     expect printed.count("Observations: 5  Rejected: 0") == 2
   })
@@ -185,7 +197,7 @@ test "after a refused rejection, the same reading is proposed and the list is em
 
   cause = "line 6 (distance P A) fits the file's coordinates worst"
   with_tool(() => {
-    expect conversation_on(network, "y\nwrong prism\ns\n") == """
+    expect conversation(network, "y\nwrong prism\ns\n") == """
       Observations: 5  Rejected: 0  Unknowns: 2
       {proposal}
       Your reason, if you know one?
@@ -254,7 +266,7 @@ const tied: [u8] = embed "../test/tied.net"
 
 test "a bad long line across a small network is found" with scenarios {
   with_tool(
-    () => expect conversation_on(tied.utf8_lossy(), "y\n\ns\n") == """
+    () => expect conversation(tied.utf8_lossy(), "y\n\ns\n") == """
       Observations: 61  Rejected: 0  Unknowns: 46
       Step 1: reject line 84 (distance P1_1 P4_2)?
         Normalized residual -13.94, redundancy 0.823.
@@ -273,8 +285,8 @@ test "a bad long line across a small network is found" with scenarios {
 
 test "a distance in millimetres is named when a small network is refused" with scenarios {
   with_tool(() => {
-    write_file("bridge.net", samples.bridge_text().replace("737.931", "737931"))
-    expect run_command("bridge.net out.csv", input: "q\n") == cannot_start(
+    write_file("site.net", bridge_text().replace("737.931", "737931"))
+    expect run_command("site.net out.csv", input: "q\n") == cannot_start(
       "the adjustment doesn't converge, and line 16 (distance B D) fits the file's coordinates worst"
     )
   })
@@ -282,8 +294,8 @@ test "a distance in millimetres is named when a small network is refused" with s
 
 test "observations that the test can't tell apart are named" with scenarios {
   with_tool(() => {
-    write_file("bridge.net", "{samples.bridge_text()}distance M C 199.532 3\n")
-    printed = conversation("")
+    network = "{bridge_text()}distance M C 199.532 3\n"
+    printed = conversation(network, "")
     expect printed.count("The test can't tell it from") == 1
     expect printed.contains("line 34 (distance C M)") and printed.contains("line 36 (distance M C)")
   })
@@ -293,19 +305,16 @@ test "a reading under the floor is named if the test can't tell it from the prop
     with scenarios {
   with_tool(() => {
     // The instrument's reading is 100 mm too long. The tape's is right, and is all that checks it.
-    write_file(
-      "bridge.net",
+    network = """
+      fixed A 0 0
+      fixed B 0 100
+      point P 50 0
+      angle A B P 90-00-00 2
+      distance A P 50.100 1
+      distance A P 50.000 10
       """
-        fixed A 0 0
-        fixed B 0 100
-        point P 50 0
-        angle A B P 90-00-00 2
-        distance A P 50.100 1
-        distance A P 50.000 10
-        """,
-    )
 
-    printed = conversation("")
+    printed = conversation(network, "")
     expect printed.contains("Step 1: reject line 6 (distance A P)?")
     expect printed.contains("The test can't tell it from line 5 (distance A P).")
   })
@@ -313,8 +322,7 @@ test "a reading under the floor is named if the test can't tell it from the prop
 
 // Returns the lines that begin each step or follow its "The reading looks…", for this network.
 fn warnings_for(network: Str, answers: Str = "q\n", options: Str = "") -> List<Text> {
-  write_file("bridge.net", network)
-  conversation(answers, options)
+  conversation(network, answers, options)
     .lines()
     .filter(line => line.starts_with("Step ") or line.starts_with("  "))
     .filter(line => not line.starts_with("  Normalized") and not line.starts_with("  The reading"))
@@ -339,8 +347,8 @@ const traverse = """
 
 test "an angle that's 180° out is named, and yes still rejects the proposal" with scenarios {
   with_tool(() => {
-    write_file("bridge.net", traverse.replace("225-51-18.4", "45-51-18.4"))
-    expect conversation("q\n") == """
+    network = traverse.replace("225-51-18.4", "45-51-18.4")
+    expect conversation(network, "q\n") == """
       Observations: 7  Rejected: 0  Unknowns: 4
       Step 1: reject line 10 (angle E D F)?
         Normalized residual 28362.55, redundancy 0.676.
@@ -350,7 +358,7 @@ test "an angle that's 180° out is named, and yes still rejects the proposal" wi
 
       """
 
-    rows = csv.rows(saved_after("y\n\ns\n") else "", ',')
+    rows = csv.rows(saved_after(network, "y\n\ns\n") else "", ',')
     expect rows.map(row => copy row[1]) == ["line", "10"]
   })
 }
@@ -422,8 +430,7 @@ fn dragged_by(cited: Str) -> Text {
 test "an untested reading that looks worse is named, and yes still rejects the proposal"
     with scenarios {
   with_tool(() => {
-    write_file("bridge.net", taped)
-    expect conversation("q\n") == """
+    expect conversation(taped, "q\n") == """
       Observations: 4  Rejected: 0  Unknowns: 2
       Step 1: reject line 6 (distance A P)?
         Normalized residual 6.50, redundancy 0.996.
@@ -433,14 +440,14 @@ test "an untested reading that looks worse is named, and yes still rejects the p
 
       """
 
-    rows = csv.rows(saved_after("y\n\ns\n") else "", ',')
+    rows = csv.rows(saved_after(taped, "y\n\ns\n") else "", ',')
     expect rows.map(row => copy row[1]) == ["line", "6"]
   })
 }
 
 test "each worse reading under the engineer's floor is named, in the file's order" with scenarios {
   with_tool(
-    () => expect warnings_for(samples.bridge_text(), options: "--floor 0.7") == [
+    () => expect warnings_for(bridge_text(), options: "--floor 0.7") == [
       "Step 1: reject line 26 (angle B E C)?",
       dragged_by("line 16 (distance B D)"),
       dragged_by("line 17 (distance B E)"),
@@ -501,7 +508,7 @@ fn other_legs(legs: Int, bad: Int, first_line: Int) -> Text {
 
 test "the proposal is named again after 24 warnings" with scenarios {
   with_tool(
-    () => expect conversation_on(straight_traverse(25, 10, "100.102", 700), "q\n") == """
+    () => expect conversation(straight_traverse(25, 10, "100.102", 700), "q\n") == """
       Observations: 50  Rejected: 0  Unknowns: 48
       Step 1: reject line 37 (distance T10 T11)?
         Normalized residual -6.80, redundancy 0.040.
@@ -516,7 +523,7 @@ test "the proposal is named again after 24 warnings" with scenarios {
 
 test "it isn't named again after five" with scenarios {
   with_tool(
-    () => expect conversation_on(straight_traverse(6, 2, "100.061", 400), "q\n") == """
+    () => expect conversation(straight_traverse(6, 2, "100.061", 400), "q\n") == """
       Observations: 12  Rejected: 0  Unknowns: 10
       Step 1: reject line 10 (distance T2 T3)?
         Normalized residual -8.30, redundancy 0.167.
@@ -546,7 +553,7 @@ test "it's named again after six, each time that it's proposed" with scenarios {
     """
 
   with_tool(() => {
-    expect conversation_on(straight_traverse(7, 2, "100.061", 400), "y\nwrong prism\nb\ny\n\ns\n")
+    expect conversation(straight_traverse(7, 2, "100.061", 400), "y\nwrong prism\nb\ny\n\ns\n")
       == "{rejection}{rejection}Saved 1 rejection.\n"
   })
 }
@@ -567,7 +574,7 @@ test "fixed points' warnings count, and nothing is repeated after a mistyped ans
     """
 
   with_tool(
-    () => expect conversation_on(straight_traverse(5, 2, "100.061", 400, 2), "x\nn\nb\nq\n") == """
+    () => expect conversation(straight_traverse(5, 2, "100.061", 400, 2), "x\nn\nb\nq\n") == """
       {proposal}
       That isn't one of the choices.
       {choices}
@@ -614,7 +621,7 @@ test "readings that look worse come before suspect points, and both count toward
     """
 
   with_tool(() => {
-    expect conversation_on(network, "y\n\nq\ny\n", "--floor 0.7") == """
+    expect conversation(network, "y\n\nq\ny\n", "--floor 0.7") == """
       Observations: 22  Rejected: 0  Unknowns: 6
       Step 1: reject line 17 (angle P5 P0 P2)?
         Normalized residual -16.43, redundancy 0.998.
@@ -659,24 +666,20 @@ fn first_row(note: Str) -> Text {
   `"1","16","distance B D 737.931","-26.1","mm","-11.87","0.535",` + "\"{finding}{note}\"\n"
 }
 
-fn saved_after(answers: Str) -> Text? {
-  expect run_command("bridge.net out.csv --replace", input: answers).exit_code == 0
-  read_file("out.csv")
-}
-
 test "the saved list has the rejections that stand, with their reasons" with scenarios {
   with_tool(() => {
-    expect saved_after("y\nwrong prism\ny\n\ns\n")
+    expect saved_after(bridge_text(), "y\nwrong prism\ny\n\ns\n")
       == "{header}{first_row(": wrong prism")}{second_row}{finding}\n"
-    expect saved_after("y\nfirst\nb\ny\nagain\ny\n\nb\nn\ns\n") == "{header}{first_row(": again")}"
-    expect saved_after("s\n") == header
+    expect saved_after(bridge_text(), "y\nfirst\nb\ny\nagain\ny\n\nb\nn\ns\n")
+      == "{header}{first_row(": again")}"
+    expect saved_after(bridge_text(), "s\n") == header
   })
 }
 
 test "commands can be typed in full, and a reason is saved as it was typed" with scenarios {
   with_tool(() => {
     note = "Prism at Ødegård was 30 mm off. ".repeat(200).trim()
-    expect saved_after("yes\n{note}\nyes\n\nback\nno\nreport\nsave\n")
+    expect saved_after(bridge_text(), "yes\n{note}\nyes\n\nback\nno\nreport\nsave\n")
       == "{header}{first_row(": {note}")}"
   })
 }
@@ -697,7 +700,7 @@ test "a list that's printed in place of a save can't command the terminal" with 
 
 test "a blank answer is asked again, and a command can be in capitals" with scenarios {
   with_tool(() => {
-    expect conversation("\nREPORT\n Yes \nwrong prism\nquit\nno\nsave\n") == """
+    expect conversation(bridge_text(), "\nREPORT\n Yes \nwrong prism\nquit\nno\nsave\n") == """
       {whole}
       {first_proposal}
       [y]es, [n]o, [r]eport, [s]ave and finish, [q]uit?
@@ -719,7 +722,7 @@ test "a blank answer is asked again, and a command can be in capitals" with scen
 test "if the input ends at the question about a reason, that reading isn't rejected"
     with scenarios {
   with_tool(() => {
-    expect conversation("y\nwrong prism\ny\n") == """
+    expect conversation(bridge_text(), "y\nwrong prism\ny\n") == """
       {whole}
       {first_proposal}
       Your reason, if you know one?
@@ -742,9 +745,9 @@ test "rejections aren't dropped silently" with scenarios {
     expect ended.stderr == "blunder-review: the input ended, and nothing was saved\n"
 
     expect run_command("bridge.net out.csv").exit_code == 1
-    expect saved_after("q\n") is none
-    expect saved_after("y\n\nq\ny\n") is none
-    expect saved_after("y\n\nq\n\ns\n") == "{header}{first_row("")}"
+    expect saved_after(bridge_text(), "q\n") is none
+    expect saved_after(bridge_text(), "y\n\nq\ny\n") is none
+    expect saved_after(bridge_text(), "y\n\nq\n\ns\n") == "{header}{first_row("")}"
   })
 }
 
@@ -757,10 +760,12 @@ test "if the input ends, the rejections are printed" with scenarios {
 
 test "only a yes to quitting drops the rejections" with scenarios {
   with_tool(() => {
-    for answer in ["y", "yes", " Y ", "YES"] { expect saved_after("y\n\nq\n{answer}\ns\n") is none }
+    for answer in ["y", "yes", " Y ", "YES"] {
+      expect saved_after(bridge_text(), "y\n\nq\n{answer}\ns\n") is none
+    }
 
     for answer in ["n", "no", "N", " ", "q", "s", "yep", "ye", "y n"] {
-      expect saved_after("y\n\nq\n{answer}\ns\n") == "{header}{first_row("")}"
+      expect saved_after(bridge_text(), "y\n\nq\n{answer}\ns\n") == "{header}{first_row("")}"
       scenarios.remove_file("out.csv")
     }
   })
@@ -770,7 +775,7 @@ test "the network is never saved over, and an old list only on request" with sce
   with_tool(() => {
     expect run_command("bridge.net ./bridge.net --replace", input: "s\n")
       == cannot_start("the rejections can't be saved over the network")
-    expect read_file("bridge.net") == samples.bridge_text()
+    expect read_file("bridge.net") == bridge_text()
 
     write_file("out.csv", "old")
     expect run_command("bridge.net out.csv", input: "s\n")
@@ -830,8 +835,7 @@ test "an answer that can't be read ends the review" with scenarios {
 test "a fixed point's name can have spaces around it, and the choice can be typed in full"
     with scenarios {
   with_tool(() => {
-    write_file("bridge.net", samples.disturbed)
-    expect saved_after("fixed\n  C \n kerb relaid \ns\n")
+    expect saved_after(samples.disturbed, "fixed\n  C \n kerb relaid \ns\n")
       == "{header}1,3,fixed C 1710.4600 1560.8500,72.6,mm,18.81,,set free: kerb relaid\n"
   })
 }
@@ -839,8 +843,7 @@ test "a fixed point's name can have spaces around it, and the choice can be type
 test "nothing is set free if the name is blank, or the input ends at either question"
     with scenarios {
   with_tool(() => {
-    write_file("bridge.net", samples.disturbed)
-    printed = conversation(each("f\n", "f\n  \n", "f\nC\n"))
+    printed = conversation(samples.disturbed, each("f\n", "f\n  \n", "f\nC\n"))
     expect printed.count("Nothing was set free.\n") == 1 and printed.count("Observations:") == 1
     expect printed.ends_with("[q]uit?\n")
   })
@@ -848,12 +851,12 @@ test "nothing is set free if the name is blank, or the input ends at either ques
 
 test "a freed point is guarded as a rejection is" with scenarios {
   with_tool(() => {
-    write_file("bridge.net", samples.disturbed)
+    write_file("site.net", samples.disturbed)
     row = "1,3,fixed C 1710.4600 1560.8500,72.6,mm,18.81,,set free\n"
-    ended = run_command("bridge.net out.csv", input: "f\nC\n\nq\nn\n")
+    ended = run_command("site.net out.csv", input: "f\nC\n\nq\nn\n")
     expect ended.exit_code == 1 and ended.stdout.ends_with(row)
 
-    review = start_command("bridge.net out.csv")
+    review = start_command("site.net out.csv")
     review.type_text("f\nC\n\n")
     expect becomes_true(1s, () => review.stdout().contains("Testing is complete"))
     write_file("out.csv", "taken")
@@ -863,18 +866,13 @@ test "a freed point is guarded as a rejection is" with scenarios {
   })
 }
 
-fn conversation_on(network: Str, answers: Str, options: Str = "") -> Text {
-  write_file("bridge.net", network)
-  conversation(answers, options)
-}
-
 const which_point = "Which point do you want to set free, if any?"
 
 test "a disturbed point is named, tested and set free" with scenarios {
   network = samples.disturbed
 
   with_tool(() => {
-    expect conversation_on(network, "f\nC\nkerb relaid\ns\n") == """
+    expect conversation(network, "f\nC\nkerb relaid\ns\n") == """
       Observations: 14  Rejected: 0  Unknowns: 4
       Step 1: reject line 20 (angle Q P C)?
         Normalized residual 13.19, redundancy 0.433.
@@ -935,7 +933,7 @@ test "a point can be set free after no, and going back undoes one and then the o
     """
 
   with_tool(() => {
-    expect conversation_on(network, "n\nf\nB\n\nb\nb\nq\n") == """
+    expect conversation(network, "n\nf\nB\n\nb\nb\nq\n") == """
       Observations: 14  Rejected: 0  Unknowns: 4
       {proposal}
       You kept the worst observation, so testing stops here. It distorts the others' residuals.
@@ -967,7 +965,7 @@ test "a freed point counts as a step, and is printed with the rejections if the 
   network = samples.disturbed_and_misread
 
   with_tool(() => {
-    expect conversation_on(network, "f\nC\nkerb relaid\ny\nwrong prism\n") == """
+    expect conversation(network, "f\nC\nkerb relaid\ny\nwrong prism\n") == """
       Observations: 14  Rejected: 0  Unknowns: 4
       Step 1: reject line 20 (angle Q P C)?
         Normalized residual 12.90, redundancy 0.433.
@@ -1025,7 +1023,7 @@ test "a suspect shows when testing is complete, and the last two fixed points ar
     """
 
   with_tool(() => {
-    expect conversation_on(network, "f\nB\n\nf\nq\ny\n") == """
+    expect conversation(network, "f\nB\n\nf\nq\ny\n") == """
       Observations: 14  Rejected: 0  Unknowns: 6
       Testing is complete: no tested observation is above 3.29.
         Fixed point B may be wrong. Type f to see its test.
@@ -1090,7 +1088,7 @@ test "a bad reading leaves the points unsuspected, and only a fixed point's exac
     """
 
   with_tool(() => {
-    expect conversation_on(network, "f\n\nf\nP\nf\na\ny\n\ns\n") == """
+    expect conversation(network, "f\n\nf\nP\nf\na\ny\n\ns\n") == """
       Observations: 14  Rejected: 0  Unknowns: 4
       {proposal}
       {points}
@@ -1139,7 +1137,7 @@ test "a traverse's outer points are untested, and can't be set free" with scenar
     """
 
   with_tool(() => {
-    expect conversation_on(network, "f\nA\n\nq\n") == """
+    expect conversation(network, "f\nA\n\nq\n") == """
       Observations: 7  Rejected: 0  Unknowns: 4
       {proposal}
       Fixed point  Shift east  Shift north  Score
@@ -1168,7 +1166,7 @@ test "a point can't be set free without two observations to spare" with scenario
     """
 
   with_tool(() => {
-    expect conversation_on(network, "f\nC\n\ns\n") == """
+    expect conversation(network, "f\nC\n\ns\n") == """
       Observations: 3  Rejected: 0  Unknowns: 2
       Testing is complete: no tested observation is above 3.29.
       [f]ixed points, [r]eport, [s]ave and finish, [q]uit?
@@ -1222,42 +1220,41 @@ test "a rejected reading stays out, and a point that's no suspect can be set fre
     """
 
   with_tool(() => {
-    expect conversation_on(network, "y\n\nf\nD\n\nf\nD\nf\nB\nnot found\ns\n", "--critical 4")
-      == """
-        Observations: 14  Rejected: 0  Unknowns: 4
-        Step 1: reject line 16 (angle B A Q)?
-          Normalized residual -27.87, redundancy 0.744.
-          The reading looks 64.6 sec too large.
-        [y]es, [n]o, [f]ixed points, [r]eport, [s]ave and finish, [q]uit?
-        Your reason, if you know one?
-        Observations: 13  Rejected: 1  Unknowns: 4
-        Step 2: reject line 18 (angle D C P)?
-          Normalized residual 6.97, redundancy 0.771.
-          The reading looks 15.9 sec too small.
-          Fixed point D may be wrong. Type f to see its test.
-        [y]es, [n]o, [f]ixed points, [b]ack, [r]eport, [s]ave and finish, [q]uit?
-        Fixed point  Shift east  Shift north  Score
-        A                6.9 mm      18.4 mm   5.94
-        B                9.0 mm      -2.1 mm   3.23
-        C               20.6 mm     -16.5 mm   6.73
-        D              -27.8 mm     -28.2 mm  10.84  suspect
-        {which_point}
-        Your reason, if you know one?
-        Observations: 13  Rejected: 1  Unknowns: 6
-        Testing is complete: no tested observation is above 4.
-        [f]ixed points, [b]ack, [r]eport, [s]ave and finish, [q]uit?
-        {points}
-        That isn't a fixed point.
-        Testing is complete: no tested observation is above 4.
-        [f]ixed points, [b]ack, [r]eport, [s]ave and finish, [q]uit?
-        {points}
-        Your reason, if you know one?
-        Observations: 13  Rejected: 1  Unknowns: 8
-        Testing is complete: no tested observation is above 4.
-        [b]ack, [r]eport, [s]ave and finish, [q]uit?
-        Saved 1 rejection and 2 freed points.
+    expect conversation(network, "y\n\nf\nD\n\nf\nD\nf\nB\nnot found\ns\n", "--critical 4") == """
+      Observations: 14  Rejected: 0  Unknowns: 4
+      Step 1: reject line 16 (angle B A Q)?
+        Normalized residual -27.87, redundancy 0.744.
+        The reading looks 64.6 sec too large.
+      [y]es, [n]o, [f]ixed points, [r]eport, [s]ave and finish, [q]uit?
+      Your reason, if you know one?
+      Observations: 13  Rejected: 1  Unknowns: 4
+      Step 2: reject line 18 (angle D C P)?
+        Normalized residual 6.97, redundancy 0.771.
+        The reading looks 15.9 sec too small.
+        Fixed point D may be wrong. Type f to see its test.
+      [y]es, [n]o, [f]ixed points, [b]ack, [r]eport, [s]ave and finish, [q]uit?
+      Fixed point  Shift east  Shift north  Score
+      A                6.9 mm      18.4 mm   5.94
+      B                9.0 mm      -2.1 mm   3.23
+      C               20.6 mm     -16.5 mm   6.73
+      D              -27.8 mm     -28.2 mm  10.84  suspect
+      {which_point}
+      Your reason, if you know one?
+      Observations: 13  Rejected: 1  Unknowns: 6
+      Testing is complete: no tested observation is above 4.
+      [f]ixed points, [b]ack, [r]eport, [s]ave and finish, [q]uit?
+      {points}
+      That isn't a fixed point.
+      Testing is complete: no tested observation is above 4.
+      [f]ixed points, [b]ack, [r]eport, [s]ave and finish, [q]uit?
+      {points}
+      Your reason, if you know one?
+      Observations: 13  Rejected: 1  Unknowns: 8
+      Testing is complete: no tested observation is above 4.
+      [b]ack, [r]eport, [s]ave and finish, [q]uit?
+      Saved 1 rejection and 2 freed points.
 
-        """
+      """
   })
 }
 
@@ -1498,7 +1495,7 @@ table Setting | critical: F64 | floor: F64 {
 }
 
 fn check_against_model(file: Str, setting: Setting, actions: [Action]) {
-  write_file("bridge.net", file)
+  write_file("site.net", file)
   var answers = "", entries = List<Entry>(), is_declined = false, questions = List<Text>()
   for turn in 0..=actions.size {
     survey = edited(file, entries)
@@ -1550,7 +1547,7 @@ fn check_against_model(file: Str, setting: Setting, actions: [Action]) {
   }
 
   options = "--replace --critical {setting.critical} --floor {setting.floor}"
-  ended = run_command("bridge.net out.csv {options}", input: "{answers}s\n")
+  ended = run_command("site.net out.csv {options}", input: "{answers}s\n")
   expect ended.exit_code == 0
 
   rejected = entries.filter(entry => entry.finding is not none)
@@ -1595,7 +1592,7 @@ fn check_against_model(file: Str, setting: Setting, actions: [Action]) {
     expect row[7] == "largest normalized residual above {setting.critical}{note}"
   }
 
-  cleaning = run_command("bridge.net out.csv {options} --clean clean.net", input: "{answers}s\n")
+  cleaning = run_command("site.net out.csv {options} --clean clean.net", input: "{answers}s\n")
   expect cleaning
     == CommandResult { stdout: "{ended.stdout}Saved the cleaned network as clean.net.\n" }
   expect read_file("clean.net") == "{edited_text(file, entries)}\n"
@@ -1605,13 +1602,13 @@ test "the questions, the report and the list agree with a plain model" (
   setting: Setting,
   actions: Actions,
 ) with scenarios {
-  with_tool(() => check_against_model(samples.bridge_text(), setting, actions))
+  with_tool(() => check_against_model(bridge_text(), setting, actions))
 }
 
 test "they agree when there are fixed points to set free" (setting: Setting, actions: Actions)
     with scenarios {
   // D is 40 mm out, and only a side shot reaches M.
-  file = samples.bridge_text()
+  file = bridge_text()
     .replace("point C     1710      1561", "fixed C 1710.400 1560.900")
     .replace("point D     1290      1745", "fixed D 1290.240 1745.100")
     .replace("point M     1850      1702", "fixed M 1850.300 1702.460")
@@ -1622,5 +1619,5 @@ test "they agree when there are fixed points to set free" (setting: Setting, act
 test "they agree all the way to the last spare observation, and back" with scenarios {
   there = List.filled(13, Action.yes_with_reason)
   actions = there + List.filled(each(0, 5, 13), Action.back) + [Action.yes]
-  with_tool(() => check_against_model(samples.bridge_text(), :eager, actions))
+  with_tool(() => check_against_model(bridge_text(), :eager, actions))
 }
