@@ -4,17 +4,16 @@ import server/scenarios {
   CommandResult, becomes_true, check_all_or_nothing, read_file, run_command, start_command,
   write_file,
 }
-import ./adjustment
 import ./samples { bridge_text }
 
 const bridge: [u8] = embed "../examples/bridge.net"
 
 // Runs a scene on a machine that has the tool, and the bridge's network as bridge.net.
-fn with_tool(scene: fn()) {
+pub fn with_tool(scene: fn()) {
   scenarios.run(main, autostart: false, files: [("bridge.net", bridge)], scene)
 }
 
-fn cannot_start(message: Str) -> CommandResult {
+pub fn cannot_start(message: Str) -> CommandResult {
   CommandResult { exit_code: 2, stderr: "blunder-review: {message}\n" }
 }
 
@@ -25,7 +24,7 @@ fn run_review(network: Str, answers: Str, options: Str) -> CommandResult {
 }
 
 // Returns what the tool prints for these answers, with each report cut down to its first line.
-fn conversation(network: Str, answers: Str, options: Str = "") -> Text {
+pub fn conversation(network: Str, answers: Str, options: Str = "") -> Text {
   var kept = "", is_in_report = false, blanks = 0
   for line in run_review(network, answers, options).stdout.lines() {
     if not is_in_report and not line.is_empty() { kept.add("{line}\n") }
@@ -38,7 +37,7 @@ fn conversation(network: Str, answers: Str, options: Str = "") -> Text {
 }
 
 // Returns the list, if there is one, after a review that has to end with exit code 0.
-fn saved_after(network: Str, answers: Str) -> Text? {
+pub fn saved_after(network: Str, answers: Str) -> Text? {
   expect run_review(network, answers, "--replace").exit_code == 0
   read_file("out.csv")
 }
@@ -1256,368 +1255,4 @@ test "a rejected reading stays out, and a point that's no suspect can be set fre
 
       """
   })
-}
-
-const site = "{samples.disturbed_and_misread}\n"
-
-fn with_site(scene: fn()) {
-  with_tool(() => {
-    write_file("site.net", site)
-    scene()
-  })
-}
-
-fn with_both_changes(network: Str) -> Text {
-  network.replace("fixed C", "point C").replace("distance A P", "# rejected: distance A P")
-}
-
-fn expect_both_faults_gone(cleaned: Str) {
-  again = run_command("{cleaned} second.csv", input: "q\n")
-  expect again.exit_code == 0 and again.stdout.starts_with("""
-    Observations: 13  Rejected: 0  Unknowns: 6
-    Degrees of freedom: 7  Sum of redundancy numbers: 7.000
-    Standard deviation of unit weight: 0.85
-    """)
-
-  expect again.stdout.ends_with("""
-    Point       East      North
-    A      1000.0000  1000.0000  fixed
-    B      1620.5000  1085.2500  fixed
-    C      1710.4030  1560.9022
-    D       905.8000  1480.6000  fixed
-    P      1215.3012  1290.7009
-    Q      1440.2006  1385.1000
-
-    Testing is complete: no tested observation is above 3.29.
-    [f]ixed points, [r]eport, [s]ave and finish, [q]uit?
-
-    """)
-}
-
-test "--clean saves the cleaned network too, and adds just one line to the output" with scenarios {
-  with_site(() => {
-    answers = "f\nC\nkerb relaid\ny\nwrong prism\ns\n"
-    plain = run_command("site.net plain.csv", input: answers).stdout
-    expect plain.ends_with("Saved 1 rejection and 1 freed point.\n")
-
-    name = each("clean.net", "./clean.net", "Ødegård,1=.net")
-    expect run_command("site.net out.csv --clean {name}", input: answers)
-      == CommandResult { stdout: "{plain}Saved the cleaned network as {name}.\n" }
-    expect read_file("out.csv") == read_file("plain.csv")
-    expect read_file(name.trim_prefix("./")) == with_both_changes(site)
-    expect read_file("site.net") == site
-    expect_both_faults_gone(name)
-  })
-}
-
-test "the cleaned network keeps the file's layout, and has no trace of an undone step"
-    with scenarios {
-  network = "\u{feff}distance A P 361.706 3  # taped\r\n\r\n# fixed points\r\n"
-    + site.trim_end()
-      .replace("distance A P 361.706 3\n", "")
-      .replace("fixed C 1710.460 1560.850", "  fixed C 1710.460 1560.850  # fixed in 2019")
-      .replace("\n", "\r\n")
-
-  with_tool(() => {
-    write_file("site.net", network)
-    write_file("final/site.net", "# last week\n")
-    answers = "y\n\nb\nf\nC\n\ny\n\nf\nB\n\nb\ns\n"
-    ended = run_command("site.net out.csv --clean final/site.net --replace", input: answers)
-    expect ended.exit_code == 0
-      and ended.stdout.ends_with(
-        "Saved 1 rejection and 1 freed point.\nSaved the cleaned network as final/site.net.\n"
-      )
-
-    expect read_file("final/site.net") == with_both_changes(network)
-    expect_both_faults_gone("final/site.net")
-  })
-}
-
-test "quitting or the end of the input writes neither file, and no steps give a plain copy"
-    with scenarios {
-  with_site(() => {
-    command = "site.net out.csv --clean clean.net"
-    expect run_command(command, input: "y\n\nq\ny\n").exit_code == 0
-    expect run_command(command, input: "y\n\n").exit_code == 1
-    expect read_file("out.csv") is none and read_file("clean.net") is none
-
-    ended = run_command(command, input: "n\ns\n")
-    expect ended.exit_code == 0
-      and ended.stdout.ends_with("Saved 0 rejections.\nSaved the cleaned network as clean.net.\n")
-    expect read_file("clean.net") == site
-  })
-}
-
-test "a name that the list can't have is refused for the cleaned network too" with scenarios {
-  with_site(() => {
-    write_file("kept/old.net", "# last week\n")
-    expect run_command("site.net out.csv --clean kept/old.net", input: "s\n")
-      == cannot_start("kept/old.net exists. To save over it, pass --replace")
-
-    options = each("", "--replace")
-    for (name, message) in [
-      ("final/clean.net", "the folder for final/clean.net is missing, or isn't a folder"),
-      ("final/", "the folder for final/ is missing, or isn't a folder"),
-      ("site.net/clean.net", "the folder for site.net/clean.net is missing, or isn't a folder"),
-      ("kept", "kept is a folder, and the cleaned network needs a file's name"),
-      (".", ". is a folder, and the cleaned network needs a file's name"),
-      ("site.net", "the cleaned network can't be saved over the network"),
-      ("./site.net", "the cleaned network can't be saved over the network"),
-    ] {
-      expect run_command("site.net out.csv --clean {name} {options}", input: "y\n\ns\n")
-        == cannot_start(message)
-      expect run_command("site.net {name} {options}").exit_code == 2
-    }
-
-    expect read_file("out.csv") is none and read_file("kept/old.net") == "# last week\n"
-    expect read_file("site.net") == site
-  })
-}
-
-test "the list's own name is refused for the cleaned network" with scenarios {
-  with_site(() => {
-    command = "site.net out.csv --clean {each("out.csv", "./out.csv")} {each("", "--replace")}"
-    expect run_command(command, input: "s\n")
-      == cannot_start("the cleaned network can't be saved over the list")
-    expect read_file("out.csv") is none
-  })
-}
-
-fn after_first_rejection(network: Str) -> Text {
-  network.replace("angle Q P C", "# rejected: angle Q P C")
-}
-
-test "the cleaned network waits for the list, and is made from the text that was reviewed"
-    with scenarios {
-  with_site(() => {
-    review = start_command("site.net out.csv --clean clean.net")
-    review.type_text("y\n\n")
-    expect becomes_true(1s, () => review.stdout().contains("Step 2"))
-    write_file("site.net", "# edited since\n")
-    write_file("out.csv", "taken")
-
-    review.type_text("s\n")
-    expect becomes_true(1s, () => review.stderr().contains("That list wasn't saved"))
-    expect read_file("clean.net") is none and not review.stdout().contains("Saved")
-
-    scenarios.remove_file("out.csv")
-    review.type_text("s\n")
-    expect review.wait_for_exit(1s) == 0
-    expect read_file("clean.net") == after_first_rejection(site)
-  })
-}
-
-test "of two reviews that clean to one name, the later saves just its list" with scenarios {
-  with_site(() => {
-    slow = start_command("site.net out.csv --clean clean.net")
-    slow.type_text("y\nmine\n")
-    expect becomes_true(1s, () => slow.stdout().contains("Step 2"))
-    expect run_command("site.net other.csv --clean clean.net", input: "s\n").exit_code == 0
-
-    slow.type_text("s\n")
-    expect slow.wait_for_exit(1s) == 1 and slow.stdout().ends_with("Saved 1 rejection.\n")
-    expect slow.stderr()
-      == "blunder-review: the cleaned network wasn't saved: \"clean.net\": it already exists\n"
-    expect (read_file("out.csv") else "").ends_with(": mine\n")
-    expect read_file("clean.net") == site
-  })
-}
-
-test "whatever fails, each file is whole, and the cleaned network is never ahead of the list"
-    with scenarios {
-  with_site(() => {
-    expect run_command("site.net plain.csv", input: "y\n\ns\n").exit_code == 0
-    write_file("out.csv", "old")
-    write_file("clean.net", "old")
-    ended = simulate(() => {
-      run_command("site.net out.csv --clean clean.net --replace", input: "y\n\ns\n")
-    })
-
-    has_list = read_file("out.csv") == read_file("plain.csv")
-    has_both = has_list and read_file("clean.net") == after_first_rejection(site)
-    expect has_list or read_file("out.csv") == "old"
-    expect has_both or read_file("clean.net") == "old"
-    expect has_both or ended.exit_code != 0
-    expect read_file("site.net") == site
-  })
-}
-
-// The plain model of a review: a rejection makes its line a comment, setting a point free writes
-// `point` for its `fixed`, and either starts afresh.
-data Finding { line: Int, normalized: F64, redundancy: F64 }
-
-// A freed point has no finding.
-data Entry { line: Int, finding: Finding?, note: Text, was_declined: Bool = false }
-
-fn edited(file: Str, entries: [Entry]) -> Network { samples.network_of(edited_text(file, entries)) }
-
-fn edited_text(file: Str, entries: [Entry]) -> Text {
-  var lines = file.lines().map(line => copy line)
-  for entry in entries {
-    at = entry.line - 1
-    lines[at] = if entry.finding is none {
-      lines[at].replace("fixed", "point")
-    } else {
-      "# rejected: {lines[at]}"
-    }
-  }
-
-  lines.join("\n")
-}
-
-fn can_adjust(survey: Network) -> Bool {
-  _ = adjustment.adjust(survey, []) catch _ { return false }
-  true
-}
-
-fn worst_in(survey: Network, critical: F64, floor: F64) -> Finding? {
-  var findings = List<Finding>()
-  for fit in adjustment.adjust(survey, []).fits {
-    if fit.redundancy <= floor { continue }
-    observation = survey.observations[fit.observation]
-    normalized = fit.residual / (observation.sigma * fit.redundancy.sqrt())
-    findings.push(Finding { line: observation.line, normalized, redundancy: fit.redundancy })
-  }
-
-  findings
-    .sorted_by(each => -each.normalized.abs())
-    .first_where(each => { each.normalized.abs() > critical })
-}
-
-type Name = a | b | c | d | e | m
-type Action = yes | yes_with_reason | no | free(Name) | back | report | mistype | nearly_quit
-type Actions = List<Action> where it.size <= 24
-
-table Setting | critical: F64 | floor: F64 {
-  usual       | 3.29          | 0.01
-  eager       | 0.01          | 0.001
-  high_floor  | 0.5           | 0.6
-}
-
-fn check_against_model(file: Str, setting: Setting, actions: [Action]) {
-  write_file("site.net", file)
-  var answers = "", entries = List<Entry>(), is_declined = false, questions = List<Text>()
-  for turn in 0..=actions.size {
-    survey = edited(file, entries)
-    worst = if is_declined { none } else { worst_in(survey, setting.critical, setting.floor) }
-    if worst is some(found) {
-      questions.push("Step {entries.size + 1}: reject line {found.line}")
-    }
-
-    // A command that isn't on offer is typed all the same, and must do nothing.
-    action = actions.get(turn) else break
-    match action {
-      :yes | :yes_with_reason => {
-        answers.add("y\n")
-        found = worst else continue
-        note = if action is :yes { "" } else { "reason {turn}" }
-        answers.add(" {note} \n")
-        entries.push(Entry { line: found.line, finding: found, note })
-      }
-      :no => {
-        answers.add("n\n")
-        if worst is not none { is_declined = true }
-      }
-      :free(choice) => {
-        answers.add("f\n")
-        if survey.points.count(point => point.is_fixed) < 3 { continue }
-        name = choice.name.upper_ascii()
-        answers.add("{name}\n")
-        point = survey.points.first_where(each => each.is_fixed and each.name == name) else continue
-        answers.add("moved {turn}\n")
-        entry = Entry {
-          line: point.line,
-          finding: none,
-          note: "moved {turn}",
-          was_declined: is_declined,
-        }
-
-        if not can_adjust(edited(file, entries + [entry])) { continue }
-        entries.push(entry)
-        is_declined = false
-      }
-      :back => {
-        answers.add("b\n")
-        is_declined = not is_declined and entries.pop() is some(last) and last.was_declined
-      }
-      :report => answers.add("r\n")
-      :mistype => answers.add("t\n")
-      :nearly_quit => if not entries.is_empty() { answers.add("q\nn\n") }
-    }
-  }
-
-  options = "--replace --critical {setting.critical} --floor {setting.floor}"
-  ended = run_command("site.net out.csv {options}", input: "{answers}s\n")
-  expect ended.exit_code == 0
-
-  rejected = entries.filter(entry => entry.finding is not none)
-  freed = entries.size - rejected.size
-  also = if freed == 0 { "" } else { " and {freed.with_noun("freed point", "freed points")}" }
-  expect ended.stdout.ends_with(
-    "Saved {rejected.size.with_noun("rejection", "rejections")}{also}.\n"
-  )
-
-  var asked = ended.stdout.lines()
-    .filter(line => line.starts_with("Step "))
-    .map(line => copy line.cut_text(" (").0)
-  asked.dedup()
-  questions.dedup()
-  expect asked == questions
-
-  last_report = ended.stdout.split_text("Observations:").last() else panic("there's a report")
-  marked = last_report.lines().filter(line => line.ends_with(" rejected"))
-  expect marked.filter_map(line => line.words().first()?.to_int())
-    == rejected.map(entry => entry.line).sorted()
-
-  expect last_report.count("  freed\n") == freed
-  expect last_report.lines()
-      .filter(line => line.ends_with("  fixed"))
-      .map(line => line.words().list().join(" "))
-    == edited(file, entries).points.filter(point => point.is_fixed).map(point => {
-      "{point.name} {point.position.east.to_fixed(4)} {point.position.north.to_fixed(4)} fixed"
-    })
-
-  rows = csv.rows(read_file("out.csv") else "", ',')
-  expect rows.size == 1 + entries.size
-  for k, entry in entries {
-    row = rows[k + 1]
-    expect row[0] == "{k + 1}" and row[1] == "{entry.line}"
-    found = entry.finding else {
-      expect row[7] == "set free: {entry.note}"
-      continue
-    }
-
-    expect row[5] == found.normalized.to_fixed(2) and row[6] == found.redundancy.to_fixed(3)
-    note = if entry.note.is_empty() { "" } else { ": {entry.note}" }
-    expect row[7] == "largest normalized residual above {setting.critical}{note}"
-  }
-
-  cleaning = run_command("site.net out.csv {options} --clean clean.net", input: "{answers}s\n")
-  expect cleaning
-    == CommandResult { stdout: "{ended.stdout}Saved the cleaned network as clean.net.\n" }
-  expect read_file("clean.net") == "{edited_text(file, entries)}\n"
-}
-
-test "the questions, the report and the list agree with a plain model" (
-  setting: Setting,
-  actions: Actions,
-) with scenarios {
-  with_tool(() => check_against_model(bridge_text(), setting, actions))
-}
-
-test "they agree when there are fixed points to set free" (setting: Setting, actions: Actions)
-    with scenarios {
-  // D is 40 mm out, and only a side shot reaches M.
-  file = bridge_text()
-    .replace("point C     1710      1561", "fixed C 1710.400 1560.900")
-    .replace("point D     1290      1745", "fixed D 1290.240 1745.100")
-    .replace("point M     1850      1702", "fixed M 1850.300 1702.460")
-
-  with_tool(() => check_against_model(file, setting, actions))
-}
-
-test "they agree all the way to the last spare observation, and back" with scenarios {
-  there = List.filled(13, Action.yes_with_reason)
-  actions = there + List.filled(each(0, 5, 13), Action.back) + [Action.yes]
-  with_tool(() => check_against_model(bridge_text(), :eager, actions))
 }
