@@ -140,6 +140,17 @@ pub const disturbed_and_misread = """
   angle Q P C 169-43-13.1 2
   """
 
+// The instrument's reading on line 5 is 100 mm too long. Two tapes are all that check it.
+pub const taped = """
+  fixed A 0 0
+  fixed B 0 100
+  point P 50 0
+  angle A B P 90-00-00 5
+  distance A P 50.100 1
+  distance A P 50.002 15
+  distance P A 49.997 20
+  """
+
 // The distances from A and B are too short to meet, so only the one from C, on line 9, holds P.
 pub const held_by_a_blunder = """
   fixed A 0 0
