@@ -21,7 +21,9 @@ test "redundancy numbers lie from 0 to 1, and sum to the degrees of freedom" (se
   expect total.is_near(F64(survey.observations.size - 2 * (survey.points.size - 2)), 1e-9)
 }
 
-test "leaving one out lowers the weighted squares by its normalized residual, squared" (seed: u64) {
+test "leaving a reading out lowers the weighted squares by its normalized residual, squared" (
+  seed: u64,
+) {
   survey = random_network(seed)
   whole = adjust(survey, [])
   for fit in whole.fits {
@@ -77,7 +79,7 @@ test "one fixed point is too few, and an angle's foresight needs a length too" {
     == "line 4 (angle A B C) joins points that have the same coordinates"
 }
 
-test "the one that's blamed is still in, and is the most standard deviations off" {
+test "the reading that's blamed is still in, and is the most standard deviations off" {
   // The file's coordinates miss these by 1 m, 11 m, 41 m and 51 m.
   survey = network_of("""
     {fixed}point P 50 10

@@ -9,7 +9,7 @@ fn starting_with(line: Str, old_line: Str) -> Text {
   "{line}\n{samples.disturbed.replace(old_line, "")}"
 }
 
-test "with no steps, or with every step undone, it's a plain copy" {
+test "with no steps, or with every step undone, the cleaned network is a plain copy" {
   text = "\u{feff}# Site\r\n\r\n{samples.disturbed}{each("", "\n", "\r\n", "\r", "\n\n ")}"
   var review = review_of(text)
   expect render(text, review) == text

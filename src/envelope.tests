@@ -46,7 +46,7 @@ test "the partial inverse agrees with solving for each column" (size: SmallSize,
   check_partial_inverse(random_matrix(size, seed).0)
 }
 
-test "it agrees when a few rows of a narrow band reach far back" (seed: u64) {
+test "the partial inverse is right when a few rows of a narrow band reach far back" (seed: u64) {
   var rng = random.new(seed), first_columns = List<Size>()
   for i in 0..5 * widest_gap {
     reach = if rng.below(widest_gap) == 0 { i } else { min(i, 4) }

@@ -1,9 +1,6 @@
 // A scene runs the real main on a simulated machine. This file has the helpers for that, and the
 // scenes about how a review begins. The others are in scenes/, a file for each subject.
-import server/scenarios {
-  CommandResult, becomes_true, check_all_or_nothing, read_file, run_command, start_command,
-  write_file,
-}
+import server/scenarios { CommandResult, read_file, run_command, write_file }
 import ./samples { bridge_text }
 
 const bridge_file: [u8] = embed "../examples/bridge.net"
@@ -82,7 +79,7 @@ test "a distance in millimetres is named when a small network is refused" with s
 
 // The readings come before their points, and none is to spare.
 const bare_minimum = """
-  distance A P 70.004 3  # samples.taped
+  distance A P 70.004 3  # taped
   angle A B P 315-00-03.0 2
 
   fixed A 0 0

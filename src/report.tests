@@ -9,7 +9,7 @@ fn row_for(line: Int, report: Str) -> Text {
   rows.first_where(row => row.starts_with("{line} ")) else panic("no row for line {line}")
 }
 
-test "the whole report" {
+test "the bridge's whole report matches the one that was checked separately" {
   expect render(bridge(), adjust(bridge(), []), usual) == bridge_report.utf8_lossy()
 }
 

@@ -11,7 +11,7 @@ fn fits_of(pairs: [(F64, F64)]) -> List<Fit> {
 
 fn proposed(pairs: [(F64, F64)]) -> Size? { propose(fits_of(pairs), usual)?.fit.observation }
 
-test "the largest is proposed, whatever its sign or place" {
+test "the largest normalized residual is proposed, whatever its sign or place" {
   expect proposed([(4.0, 0.5), (-6.0, 0.2), (5.0, 0.9)]) == 1
   expect proposed([(1.0, 0.5), (6.0, 0.5), (-6.0, 0.5)]) == 1
   expect proposed([]) is none
@@ -22,11 +22,11 @@ test "reaching the critical value or the floor isn't exceeding it" {
   expect proposed([(3.291, 0.011)]) == 0
 }
 
-test "a larger one with too little redundancy doesn't hide the next" {
+test "a larger residual with too little redundancy doesn't hide the next" {
   expect proposed([(99.0, 0.002), (4.0, 0.5)]) == 1
 }
 
-test "rivals are the others of the same size, even under the floor" {
+test "rivals are the other readings of the same size, even under the floor" {
   fits = fits_of([(8.0, 0.5), (-7.9999, 0.5), (7.9, 0.5), (8.0, 0.002)])
   suspect = propose(fits, usual) else panic("there are outliers")
   expect rivals(suspect, fits).map(rival => rival.observation) == [1, 3]
@@ -44,7 +44,7 @@ test "a rival is within 0.1%, and no further" {
   expect rivals(suspect, fits).map(rival => rival.observation) == [0, 3]
 }
 
-test "an untested one is a rival within 0.1%, and worse beyond that" {
+test "an untested reading is a rival within 0.1%, and worse beyond that" {
   fits =
     fits_of([(2000.0, 0.01), (1000.0, 0.5), (1000.999, 0.002), (-1001.001, 0.002), (998.0, 0.002)])
 

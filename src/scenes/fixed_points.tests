@@ -23,7 +23,7 @@ test "nothing is set free if the name is blank, or the input ends at either ques
   })
 }
 
-test "a freed point is guarded as a rejection is" with scenarios {
+test "a freed point is printed if the input ends, or the list can't be saved" with scenarios {
   with_tool(() => {
     write_file("site.net", samples.disturbed)
     row = "1,3,fixed C 1710.4600 1560.8500,72.6,mm,18.81,,set free\n"

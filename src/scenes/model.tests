@@ -168,8 +168,10 @@ test "the questions, the report and the list agree with a plain model" (
   with_tool(() => check_against_model(bridge_text(), setting, actions))
 }
 
-test "they agree when there are fixed points to set free" (setting: Setting, actions: Actions)
-    with scenarios {
+test "a review agrees with the model when points can be set free" (
+  setting: Setting,
+  actions: Actions,
+) with scenarios {
   // D is 40 mm out, and only a side shot reaches M.
   file = bridge_text()
     .replace("point C     1710      1561", "fixed C 1710.400 1560.900")
@@ -179,7 +181,7 @@ test "they agree when there are fixed points to set free" (setting: Setting, act
   with_tool(() => check_against_model(file, setting, actions))
 }
 
-test "they agree all the way to the last spare observation, and back" with scenarios {
+test "a review agrees with the model down to the last spare observation, and back" with scenarios {
   there = List.filled(13, Action.yes_with_reason)
   actions = there + List.filled(each(0, 5, 13), Action.back) + [Action.yes]
   with_tool(() => check_against_model(bridge_text(), :eager, actions))

@@ -208,8 +208,9 @@ fn other_legs(legs: Int, bad: Int, first_line: Int) -> Text {
 }
 
 test "the proposal is named again after 24 warnings" with scenarios {
+  network = straight_traverse(legs: 25, bad: 10, metres: "100.102", rough_sigma: 700)
   with_tool(
-    () => expect conversation(straight_traverse(25, 10, "100.102", 700), "q\n") == """
+    () => expect conversation(network, "q\n") == """
       Observations: 50  Rejected: 0  Unknowns: 48
       Step 1: reject line 37 (distance T10 T11)?
         Normalized residual -6.80, redundancy 0.040.
@@ -222,9 +223,10 @@ test "the proposal is named again after 24 warnings" with scenarios {
   )
 }
 
-test "it isn't named again after five" with scenarios {
+test "the proposal isn't named again after five warnings" with scenarios {
+  network = straight_traverse(legs: 6, bad: 2, metres: "100.061", rough_sigma: 400)
   with_tool(
-    () => expect conversation(straight_traverse(6, 2, "100.061", 400), "q\n") == """
+    () => expect conversation(network, "q\n") == """
       Observations: 12  Rejected: 0  Unknowns: 10
       Step 1: reject line 10 (distance T2 T3)?
         Normalized residual -8.30, redundancy 0.167.
@@ -236,7 +238,7 @@ test "it isn't named again after five" with scenarios {
   )
 }
 
-test "it's named again after six, each time that it's proposed" with scenarios {
+test "the proposal is named again after six warnings, each time that it's shown" with scenarios {
   rejection = """
     Observations: 14  Rejected: 0  Unknowns: 12
     Step 1: reject line 11 (distance T2 T3)?
@@ -253,13 +255,14 @@ test "it's named again after six, each time that it's proposed" with scenarios {
 
     """
 
+  network = straight_traverse(legs: 7, bad: 2, metres: "100.061", rough_sigma: 400)
   with_tool(() => {
-    expect conversation(straight_traverse(7, 2, "100.061", 400), "y\nwrong prism\nb\ny\n\ns\n")
+    expect conversation(network, "y\nwrong prism\nb\ny\n\ns\n")
       == "{rejection}{rejection}Saved 1 rejection.\n"
   })
 }
 
-test "fixed points' warnings count, and nothing is repeated after a mistyped answer or a no"
+test "the proposal is named again after points' warnings too, but not after a typo or a no"
     with scenarios {
   points = "{may_be_wrong("T0")}\n{may_be_wrong("T5")}"
   choices = "[y]es, [n]o, [f]ixed points, [r]eport, [s]ave and finish, [q]uit?"
@@ -274,8 +277,9 @@ test "fixed points' warnings count, and nothing is repeated after a mistyped ans
     {choices}
     """
 
+  network = straight_traverse(legs: 5, bad: 2, metres: "100.061", rough_sigma: 400, backsights: 2)
   with_tool(
-    () => expect conversation(straight_traverse(5, 2, "100.061", 400, 2), "x\nn\nb\nq\n") == """
+    () => expect conversation(network, "x\nn\nb\nq\n") == """
       {proposal}
       That isn't one of the choices.
       {choices}
@@ -288,7 +292,7 @@ test "fixed points' warnings count, and nothing is repeated after a mistyped ans
   )
 }
 
-test "readings that look worse come before suspect points, and both count toward the repeat"
+test "worse readings come before suspect points, and after 11 the proposal is named again"
     with scenarios {
   network = """
     fixed P0 513361.4377 6410594.0399
