@@ -8,19 +8,20 @@ import ./ordering
 part shifts
 
 // A gross blunder can slow the iteration from a handful of rounds to hundreds.
-const max_iterations = 500
+const max_rounds = 500
 const max_halvings = 30
 
-// Rounds are slow in a large network, so there it also gives up at this many short steps. A
-// distance in millimetres makes nearly every step short. One in feet, or an angle that's 180° out,
-// can take over a hundred rounds but has no short ones.
-const max_short_steps = 20
+// Rounds are slow in a large network, so there it also gives up at this many short corrections. A
+// distance in millimetres makes nearly every correction short. One in feet, or an angle that's 180°
+// out, can take over a hundred rounds but has no short ones.
+const max_short_corrections = 20
 const short_fraction = 0.125
 
-// The iteration ends at a negligible step. It can also stall just short of that, where rounding in
-// the misfit hides what a step gains. These are sizes as `scaled_size` measures them.
-const negligible_step = 1e-4
-const largest_stalled_step = 1e-2
+// The iteration ends at a negligible correction. It can also stall just short of that, where
+// rounding in the misfit hides what a correction gains. These are sizes as `scaled_size` measures
+// them.
+const negligible_correction = 1e-4
+const largest_stalled_correction = 1e-2
 
 // `points` has the points that aren't fixed. Numbers 2k and 2k + 1 stand for the east and north of
 // `points[k]`, and `first_unknown` leads back from a point to its 2k.
@@ -48,11 +49,11 @@ pub type SolveError = undetermined(point: Size) | no_convergence
 // coordinates, so a blunder that has been left out has no hold on the answer. `tried` has the
 // fixed points whose shifts are wanted.
 pub fn solve(survey: Network, used: [Size], tried: [Size] = []) -> Solution {
-  // Nothing is reported unless the last step, and the error in taking it, were both small. The
-  // limit is written out, so that a change to the constants can't loosen it.
+  // Nothing is reported unless the last correction, and the error in taking it, were both small.
+  // The limit is written out, so that a change to the constants can't loosen it.
   claim before outcomes(_, _, _, _) {
-    (last step_size returned size and size <= 0.01)
-      and (last step_error returned error and error <= 0.01)
+    (last correction_size returned size and size <= 0.01)
+      and (last correction_error returned error and error <= 0.01)
   }
 
   claim if succeeds { outcomes returned _ }
@@ -64,32 +65,35 @@ pub fn solve(survey: Network, used: [Size], tried: [Size] = []) -> Solution {
   origin = survey.points.first()?.position else Position { east: 0.0, north: 0.0 }
   var positions = survey.points.map(point => point.position.moved(-origin.east, -origin.north))
 
-  var short_steps = 0
-  for iteration in 0..max_iterations {
+  var short_corrections = 0
+  for round in 0..max_rounds {
     equations = observations.map(observation => unknowns.equation(observation, positions))
     factor = {
       found = factor_normal_matrix(equations, unknowns.count())
-      if iteration == 0 { found.check_rank() }
+      if round == 0 { found.check_rank() }
       found
     } catch singular {
       // Later on, it's the iteration that has led the points into a bad shape.
-      if iteration > 0 { fail SolveError.no_convergence }
+      if round > 0 { fail SolveError.no_convergence }
       fail SolveError.undetermined(unknowns.points[singular.row / 2])
     }
 
-    step = factor.solve(right_side(equations, unknowns.count()))
-    size = step_size(step, equations)
-    if size > negligible_step
-        and descend(observations, unknowns, positions, step) is some((better, fraction)) {
-      if fraction <= short_fraction { short_steps += 1 }
-      if short_steps == max_short_steps and unknowns.points.size > small_network { break }
+    correction = factor.solve(right_side(equations, unknowns.count()))
+    size = correction_size(correction, equations)
+    if size > negligible_correction
+        and descend(observations, unknowns, positions, correction) is some((better, fraction)) {
+      if fraction <= short_fraction { short_corrections += 1 }
+      if short_corrections == max_short_corrections and unknowns.points.size > small_network {
+        break
+      }
+
       positions = better
       continue
     }
 
-    adjusted = unknowns.moved(positions, step, 1.0)
-    error = step_error(step, equations, observations, adjusted)
-    if not (size <= largest_stalled_step and error <= largest_stalled_step) {
+    adjusted = unknowns.moved(positions, correction, 1.0)
+    error = correction_error(correction, equations, observations, adjusted)
+    if not (size <= largest_stalled_correction and error <= largest_stalled_correction) {
       fail SolveError.no_convergence
     }
 
@@ -97,8 +101,10 @@ pub fn solve(survey: Network, used: [Size], tried: [Size] = []) -> Solution {
     ties = ties_by_point(tried, observations, positions)
     return Solution {
       positions: adjusted.map(position => position.moved(origin.east, origin.north)),
-      outcomes: outcomes(observations, equations, step, cofactors),
-      shifts: tried.map(point => estimate_shift(ties[point], equations, step, factor, cofactors)),
+      outcomes: outcomes(observations, equations, correction, cofactors),
+      shifts: tried.map(
+        point => estimate_shift(ties[point], equations, correction, factor, cofactors)
+      ),
     }
   }
 
@@ -106,7 +112,7 @@ pub fn solve(survey: Network, used: [Size], tried: [Size] = []) -> Solution {
 }
 
 fn Unknowns.new(survey: Network, observations: [Observation]) -> Unknowns {
-  points = ordering.free_points(survey.points, observations)
+  points = ordering.order_new_points(survey.points, observations)
   var first_unknown = List<Size?>.filled(survey.points.size, none)
   for k, point in points { first_unknown[point] = 2 * k }
   Unknowns { points, first_unknown }
@@ -125,18 +131,19 @@ fn Unknowns.equation(self, observation: Observation, positions: [Position]) -> E
   Equation { terms, misclosure: geometry.misclosure(observation, positions) / observation.sigma }
 }
 
-fn Unknowns.moved(self, positions: [Position], step: [F64], fraction: F64) -> List<Position> {
+fn Unknowns.moved(self, positions: [Position], correction: [F64], fraction: F64) -> List<Position> {
   var moved = copy positions
   for k, point in @points {
-    moved[point] = positions[point].moved(fraction * step[2 * k], fraction * step[2 * k + 1])
+    moved[point] =
+      positions[point].moved(fraction * correction[2 * k], fraction * correction[2 * k + 1])
   }
 
   moved
 }
 
-// Returns how many standard deviations the step adds to the computed reading.
-fn Equation.change(self, step: [F64]) -> F64 {
-  math.sum_of(@terms, term => term.coefficient * step[term.unknown])
+// Returns how many standard deviations the correction adds to the computed reading.
+fn Equation.change(self, correction: [F64]) -> F64 {
+  math.sum_of(@terms, term => term.coefficient * correction[term.unknown])
 }
 
 fn factor_normal_matrix(equations: [Equation], size: Size) -> Factor {
@@ -170,22 +177,23 @@ fn right_side(equations: [Equation], size: Size) -> List<F64> {
   sums
 }
 
-// Returns how much the equations say that the step changes the readings by.
-fn step_size(step: [F64], equations: [Equation]) -> F64 {
-  scaled_size(math.sum_of(equations, equation => equation.change(step).powi(2)), equations)
+// Returns how much the equations say that the correction changes the readings by.
+fn correction_size(correction: [F64], equations: [Equation]) -> F64 {
+  scaled_size(math.sum_of(equations, equation => equation.change(correction).powi(2)), equations)
 }
 
-// Returns how far the residuals that the equations predict are from those where the step lands.
-// Along a weak direction, a step that seems to change no reading can be kilometres long.
-fn step_error(
-  step: [F64],
+// Returns how far the residuals that the equations predict are from those where the correction
+// lands. Along a weak direction, a correction that seems to change no reading can be kilometres
+// long.
+fn correction_error(
+  correction: [F64],
   equations: [Equation],
   observations: [Observation],
   landing: [Position],
 ) -> F64 {
   var squares = 0.0
   for i, equation in equations {
-    predicted = equation.misclosure - equation.change(step)
+    predicted = equation.misclosure - equation.change(correction)
     actual = geometry.misclosure(observations[i], landing) / observations[i].sigma
 
     // Signs are ignored, since an angle's flips at half a turn.
@@ -203,18 +211,18 @@ fn scaled_size(squares: F64, equations: [Equation]) -> F64 {
   (squares / (1.0 + 1e-4 * misfit)).sqrt()
 }
 
-// Takes the step, or as much of it as improves the fit, and also returns what fraction that was. A
-// gross blunder makes whole steps overshoot.
+// Takes the correction, or as much of it as improves the fit, and also returns what fraction that
+// was. A gross blunder makes whole corrections overshoot.
 fn descend(
   observations: [Observation],
   unknowns: Unknowns,
   positions: [Position],
-  step: [F64],
+  correction: [F64],
 ) -> (List<Position>, F64)? {
   before = misfit_at(observations, positions)
   for halvings in 0..max_halvings {
     fraction = 0.5.powi(halvings)
-    moved = unknowns.moved(positions, step, fraction)
+    moved = unknowns.moved(positions, correction, fraction)
     if misfit_at(observations, moved) < before { return (moved, fraction) }
   }
 
@@ -228,7 +236,7 @@ fn misfit_at(observations: [Observation], positions: [Position]) -> F64 {
 fn outcomes(
   observations: [Observation],
   equations: [Equation],
-  step: [F64],
+  correction: [F64],
   cofactors: Matrix,
 ) -> List<Outcome> {
   var found = List<Outcome>()
@@ -241,7 +249,7 @@ fn outcomes(
       }
     }
 
-    residual = (equation.change(step) - equation.misclosure) * observations[i].sigma
+    residual = (equation.change(correction) - equation.misclosure) * observations[i].sigma
     found.push(Outcome { residual, redundancy: 1.0 - leverage })
   }
 

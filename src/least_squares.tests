@@ -84,8 +84,8 @@ test "gross blunders don't stop the iteration" {
   expect solve_all(network_of(bridge_text().replace(right, wrong))).outcomes.size == 20
 }
 
-// The bridge has four new points, and side shots make up the rest. With this slip, some 45 steps
-// have to be cut to an eighth or less.
+// The bridge has four new points, and side shots make up the rest. With this slip, some 45
+// corrections have to be cut to an eighth or less.
 fn slow_to_converge(new_points: Size) -> Network {
   var text = bridge_text().replace("905.132", "9051.32")
   for i in 4..new_points {
@@ -124,7 +124,8 @@ fn out_of_reach(metres: F64, sigma: F64) -> Text {
     """
 }
 
-// The larger the standard deviation, the smaller the stalled step seems: from 100 down to 0.005.
+// The larger the standard deviation, the smaller the stalled correction seems: from 100 down to
+// 0.005.
 test "an iteration that stalls far from its end isn't reported" {
   survey = network_of(out_of_reach(40.0, each(3.0, 1e3, 1e4, 1e5, 1e6, 3e6)))
   expect solve_all(survey) fails :no_convergence
@@ -170,22 +171,22 @@ test "a gross blunder between fixed points leaves the others' residuals as they 
   }
 }
 
-test "a small step that takes an angle's misclosure past half a turn has no error" {
+test "a small correction that takes an angle's misclosure past half a turn has no error" {
   survey = network_of("fixed A 0 0\nfixed B 0 100\npoint P 0.001 50\nangle A B P 180-00-00 2")
   unknowns = Unknowns.new(survey, survey.observations)
   positions = survey.points.map(point => point.position)
   equations = [unknowns.equation(survey.observations[0], positions)]
-  step = [-0.002, 0.0]
-  landing = unknowns.moved(positions, step, 1.0)
-  expect step_error(step, equations, survey.observations, landing) < 0.01
+  correction = [-0.002, 0.0]
+  landing = unknowns.moved(positions, correction, 1.0)
+  expect correction_error(correction, equations, survey.observations, landing) < 0.01
 }
 
 fn shifts_of(survey: Network, tried: [Size]) -> List<Shift?> {
   solve(survey, List<Size>.filled_by(survey.observations.size, i => i), tried).shifts
 }
 
-// The plain model of a linear estimate: one step from the given positions, by a full matrix and
-// numerical slopes. It's none if that matrix is singular.
+// The plain model of a linear estimate: one correction from the given positions, by a full matrix
+// and numerical slopes. It's none if that matrix is singular.
 fn model_shift(survey: Network, positions: [Position], point: Size) -> Shift? {
   var moving =
     List<Size>.filled_by(positions.size, i => i).filter(i => not survey.points[i].is_fixed)
@@ -205,8 +206,8 @@ fn model_shift(survey: Network, positions: [Position], point: Size) -> Shift? {
   scales = List.filled_by(size, i => normal.at(i, i) + normal.at(i ^ 1, i ^ 1))
   factor = normal.factor(scales) catch _ { return none }
   factor.check_rank() catch _ { return none }
-  step = factor.solve(sums)
-  Shift { east: step[0], north: step[1], score: math.dot(step, sums).sqrt() }
+  correction = factor.solve(sums)
+  Shift { east: correction[0], north: correction[1], score: math.dot(correction, sums).sqrt() }
 }
 
 fn numerical_slope(each: Observation, positions: [Position], point: Size, axis: Int) -> F64 {

@@ -21,8 +21,8 @@ type Stage = ahead | in_front | numbered
 
 type Line { from: Size, to: Size, metres: F64 }
 
-// Returns each point that isn't fixed, once.
-pub fn free_points(points: [Point], observations: [Observation]) -> List<Size> {
+// Returns each point that isn't fixed, once, in the order that the solver should take them.
+pub fn order_new_points(points: [Point], observations: [Observation]) -> List<Size> {
   links = links_of(points, observations)
   var best = order_around(Set(), points, links), least = work(best, links)
   if best.size <= small_network or least <= best.size * short_front.pow(2) { return best }

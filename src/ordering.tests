@@ -24,11 +24,11 @@ test "each new point comes once, however they're linked" (
 ) {
   expected = List<Size>.filled_by(8, i => i).filter(i => not fixed[i])
   observations = distances(pairs.map(((from, to)) => (Size(from), Size(to))))
-  expect free_points(points_where(fixed), observations).sorted() == expected
+  expect order_new_points(points_where(fixed), observations).sorted() == expected
 }
 
 test "a shuffled traverse is put in line" {
-  order = free_points(points_where([false; 5]), distances([(0, 4), (1, 3), (2, 4), (0, 3)]))
+  order = order_new_points(points_where([false; 5]), distances([(0, 4), (1, 3), (2, 4), (0, 3)]))
   expect order == [1, 3, 0, 4, 2] or order == [2, 4, 0, 3, 1]
 }
 
@@ -69,7 +69,7 @@ test "the matrix grows only in step with the number of targets at each station" 
   }
 
   rng.shuffle(edit pairs)
-  order = free_points(points_where(List.filled(names.size, false)), distances(pairs))
+  order = order_new_points(points_where(List.filled(names.size, false)), distances(pairs))
   expect total_reach(order, pairs) <= 10 * names.size
 }
 
@@ -131,7 +131,7 @@ test "a few long lines or landmarks add little to a grid's time, wherever they a
     if rng.choice(landmarks) is some(landmark) { pairs.push((station, landmark)) }
   }
 
-  order = free_points(points, distances(pairs))
+  order = order_new_points(points, distances(pairs))
   expect order.sorted() == names.sorted()
 
   // Taken row by row, the plain grid has about `side` rows in each column.

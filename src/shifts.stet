@@ -27,18 +27,22 @@ fn ties_by_point(
   ties
 }
 
-// `step` solves the equations. Returns none where `check_rank` would refuse the larger matrix.
+// `correction` solves the equations. Returns none where `check_rank` would refuse the larger
+// matrix.
 fn estimate_shift(
   ties: [Tie],
   equations: [Equation],
-  step: [F64],
+  correction: [F64],
   factor: Factor,
   cofactors: Matrix,
 ) -> Shift? {
   if ties.size < 2 { return none }
 
   // How far every other unknown would give way, for each metre that the point moves east or north.
-  var responses = [coupling(ties, 0, equations, step.size), coupling(ties, 1, equations, step.size)]
+  var responses = [
+    coupling(ties, 0, equations, correction.size),
+    coupling(ties, 1, equations, correction.size),
+  ]
   factor.solve_together(edit responses)
 
   var reduced = Matrix.new([0, 0]), pull = [0.0, 0.0], scale = 0.0
@@ -46,7 +50,7 @@ fn estimate_shift(
     equation = equations[tie.equation]
     for i, coefficient in tie.coefficients {
       scale += coefficient * coefficient
-      pull[i] += coefficient * (equation.misclosure - equation.change(step))
+      pull[i] += coefficient * (equation.misclosure - equation.change(correction))
       for j in 0..=i {
         reduced.add(i, j, coefficient * (tie.coefficients[j] - equation.change(responses[j])))
       }

@@ -63,7 +63,7 @@ test "a lone blunder in exact readings is proposed, or named as a rival" (seed: 
   check_lone_blunders(seed)
 }
 
-test "a blunder is found where rounding hides what the last step gains" {
+test "a blunder is found where rounding hides what the last correction gains" {
   check_lone_blunders(6971054412596220731)
 }
 
