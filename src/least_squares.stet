@@ -1,21 +1,14 @@
 // Finds the positions that fit the observations best, by Gauss-Newton iteration.
 import math
+import ./effort { Effort }
 import ./envelope { Factor, Matrix }
 import ./geometry
-import ./network { Network, Observation, Position, small_network }
+import ./network { Network, Observation, Position }
 import ./ordering
 
 part shifts
 
-// A gross blunder can slow the iteration from a handful of rounds to hundreds.
-const max_rounds = 500
 const max_halvings = 30
-
-// Rounds are slow in a large network, so there it also gives up at this many short corrections. A
-// distance in millimetres makes nearly every correction short. One in feet, or an angle that's 180°
-// out, can take over a hundred rounds but has no short ones.
-const max_short_corrections = 20
-const short_fraction = 0.125
 
 // The iteration ends at a negligible correction. It can also stall just short of that, where
 // rounding in the misfit hides what a correction gains. These are sizes as `scaled_size` measures
@@ -31,6 +24,16 @@ type Term { unknown: Size, coefficient: F64 }
 
 // A linearized observation. It's divided by its standard deviation, so all have the same weight.
 type Equation { terms: List<Term>, misclosure: F64 }
+
+// One round of the iteration: the equations at these positions, and the correction that solves
+// them.
+type Round {
+  positions: List<Position>,
+  equations: List<Equation>,
+  factor: Factor,
+  correction: List<F64>,
+  size: F64,  // The correction's, by `correction_size`.
+}
 
 // The residual is adjusted minus measured, in metres or radians.
 pub data Outcome { residual: F64, redundancy: F64 }
@@ -63,52 +66,65 @@ pub fn solve(survey: Network, used: [Size], tried: [Size] = []) -> Solution {
 
   // Grid coordinates run to millions of metres, so a local origin saves several digits.
   origin = survey.points.first()?.position else Position { east: 0.0, north: 0.0 }
-  var positions = survey.points.map(point => point.position.moved(-origin.east, -origin.north))
+  start = survey.points.map(point => point.position.moved(-origin.east, -origin.north))
 
-  var short_corrections = 0
-  for round in 0..max_rounds {
-    equations = observations.map(observation => unknowns.equation(observation, positions))
-    factor = {
-      found = factor_normal_matrix(equations, unknowns.count())
-      if round == 0 { found.check_rank() }
-      found
-    } catch singular {
-      // Later on, it's the iteration that has led the points into a bad shape.
-      if round > 0 { fail SolveError.no_convergence }
-      fail SolveError.undetermined(unknowns.points[singular.row / 2])
-    }
+  Round { positions, equations, factor, correction, size } = iterate(observations, unknowns, start)
+  adjusted = unknowns.moved(positions, correction, 1.0)
+  error = correction_error(correction, equations, observations, adjusted)
+  if not (size <= largest_stalled_correction and error <= largest_stalled_correction) {
+    fail SolveError.no_convergence
+  }
 
-    correction = factor.solve(right_side(equations, unknowns.count()))
-    size = correction_size(correction, equations)
-    if size > negligible_correction
-        and descend(observations, unknowns, positions, correction) is some((better, fraction)) {
-      if fraction <= short_fraction { short_corrections += 1 }
-      if short_corrections == max_short_corrections and unknowns.points.size > small_network {
-        break
-      }
+  cofactors = factor.partial_inverse()
+  ties = ties_by_point(tried, observations, positions)
+  Solution {
+    positions: adjusted.map(position => position.moved(origin.east, origin.north)),
+    outcomes: outcomes(observations, equations, correction, cofactors),
+    shifts: tried.map(at => estimate_shift(ties[at], equations, correction, factor, cofactors)),
+  }
+}
 
-      positions = better
-      continue
-    }
+// Returns the first round whose correction is negligible, or can't improve the fit.
+fn iterate(observations: [Observation], unknowns: Unknowns, take start: List<Position>) -> Round {
+  claim if succeeds {
+    last correction_size returned size and identical(size, result.size)
+  }
 
-    adjusted = unknowns.moved(positions, correction, 1.0)
-    error = correction_error(correction, equations, observations, adjusted)
-    if not (size <= largest_stalled_correction and error <= largest_stalled_correction) {
-      fail SolveError.no_convergence
-    }
+  var positions = start, effort = Effort.new(new_points: unknowns.points.size)
+  while not effort.should_give_up() {
+    round = Round.new(observations, unknowns, positions, is_first: effort.rounds == 0)
+    if not (round.size > negligible_correction) { return round }
 
-    cofactors = factor.partial_inverse()
-    ties = ties_by_point(tried, observations, positions)
-    return Solution {
-      positions: adjusted.map(position => position.moved(origin.east, origin.north)),
-      outcomes: outcomes(observations, equations, correction, cofactors),
-      shifts: tried.map(
-        point => estimate_shift(ties[point], equations, correction, factor, cofactors)
-      ),
-    }
+    (better, fraction) =
+      descend(observations, unknowns, round.positions, round.correction) else return round
+
+    effort.count_round(fraction)
+    positions = better
   }
 
   fail SolveError.no_convergence
+}
+
+fn Round.new(
+  observations: [Observation],
+  unknowns: Unknowns,
+  take positions: List<Position>,
+  is_first: Bool,
+) -> Round {
+  equations = observations.map(observation => unknowns.equation(observation, positions))
+  factor = {
+    found = factor_normal_matrix(equations, unknowns.count())
+    if is_first { found.check_rank() }
+    found
+  } catch singular {
+    // Later on, it's the iteration that has led the points into a bad shape.
+    if not is_first { fail SolveError.no_convergence }
+    fail SolveError.undetermined(unknowns.points[singular.row / 2])
+  }
+
+  correction = factor.solve(right_side(equations, unknowns.count()))
+  size = correction_size(correction, equations)
+  Round { positions, equations, factor, correction, size }
 }
 
 fn Unknowns.new(survey: Network, observations: [Observation]) -> Unknowns {

@@ -1,9 +1,6 @@
 // A plane control network: its points, and the angles and distances measured between them.
 import math { pi }
 
-// A network with up to this many new points is quick to adjust, whatever its shape or its blunders.
-pub const small_network = 1000
-
 // Grid coordinates, in metres.
 pub data Position { east: F64, north: F64 }
 

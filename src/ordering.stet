@@ -5,7 +5,10 @@
 // A long line is a short cut, which opens a second front wherever it leads. So the sweep is also
 // tried with one end of each such line set aside, and the cheapest order is kept.
 import ./geometry
-import ./network { Observation, Point, small_network }
+import ./network { Observation, Point }
+
+// Up to this many new points are quick to solve in any order, so one sweep will do.
+const few_points = 1000
 
 // With a front of this many points, a search for a better order costs about as much as it saves.
 const short_front = 40
@@ -25,7 +28,7 @@ type Line { from: Size, to: Size, metres: F64 }
 pub fn order_new_points(points: [Point], observations: [Observation]) -> List<Size> {
   links = links_of(points, observations)
   var best = order_around(Set(), points, links), least = work(best, links)
-  if best.size <= small_network or least <= best.size * short_front.pow(2) { return best }
+  if best.size <= few_points or least <= best.size * short_front.pow(2) { return best }
 
   for ends in ends_of_long_lines(points, links) {
     order = order_around(ends, points, links)
