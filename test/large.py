@@ -10,6 +10,9 @@ import random
 import subprocess
 import sys
 
+from helpers.angles import angle_at, dms
+from helpers.grids import name
+
 side = int(sys.argv[1]) if len(sys.argv) > 1 else 60
 random.seed(1)
 truth = {
@@ -19,23 +22,14 @@ truth = {
 }
 
 
-def name(point):
-    return "P%d_%d" % point
-
-
-def azimuth(start, end):
-    return math.atan2(truth[end][0] - truth[start][0], truth[end][1] - truth[start][1])
-
-
 def distance(start, end, blunder=0.0):
     metres = math.dist(truth[start], truth[end]) + random.gauss(0, 0.002) + blunder
     return f"distance {name(start)} {name(end)} {metres:.4f} 2"
 
 
 def angle(station, backsight, foresight, blunder=0.0):
-    degrees = math.degrees(azimuth(station, foresight) - azimuth(station, backsight)) % 360
-    tenths = round(10 * (3600 * degrees + random.gauss(0, 2) + blunder))
-    written = f"{tenths // 36000}-{tenths // 600 % 60}-{tenths % 600 / 10}"
+    seconds = angle_at(truth[station], truth[backsight], truth[foresight])
+    written = dms(seconds + random.gauss(0, 2) + blunder)
     return f"angle {name(station)} {name(backsight)} {name(foresight)} {written} 2"
 
 

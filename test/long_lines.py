@@ -3,7 +3,8 @@
 import math
 import random
 
-from grids import SIDE, STATIONS, longest_wait, name, plain_grid, review
+from helpers.angles import angle_at, dms
+from helpers.grids import SIDE, STATIONS, longest_wait, name, plain_grid, timed_run
 
 limit = longest_wait()
 
@@ -17,16 +18,13 @@ def sights(landmarks):
     lines = [f"point L{k} {east} {north}" for k, (east, north) in enumerate(landmarks)]
     for i, j in STATIONS:
         k, back = random.randrange(len(landmarks)), 1 if j < SIDE - 1 else -1
-        east, north = landmarks[k]
-        turn = math.atan2(east - 300 * i, north - 300 * j) - math.atan2(0, back)
-        parts = round(360000 * math.degrees(turn)) % (360000 * 360)
-        written = f"{parts // 360000}-{parts // 6000 % 60}-{parts % 6000 / 100}"
-        lines.append(f"angle P{i}_{j} P{i}_{j + back} L{k} {written} 2")
+        seconds = angle_at((300 * i, 300 * j), (300 * i, 300 * (j + back)), landmarks[k])
+        lines.append(f"angle P{i}_{j} P{i}_{j + back} L{k} {dms(seconds, places=2)} 2")
     return lines
 
 
 def check_sound(lines):
-    run = review(lines, seconds=limit)
+    run = timed_run(lines, seconds=limit)
     assert run.returncode == 0, run.stderr
 
     # The readings are exact, but for being rounded.

@@ -2,7 +2,7 @@
 """A gross slip in a large grid gets a report, or else is named within ten times a report's time."""
 import random
 
-from grids import longest_wait, plain_grid, review
+from helpers.grids import longest_wait, plain_grid, timed_run
 
 
 def retyped(lines, index, value):
@@ -12,13 +12,13 @@ def retyped(lines, index, value):
 
 
 def check_named(lines, index, value, seconds):
-    run = review(retyped(lines, index, value), seconds=seconds)
+    run = timed_run(retyped(lines, index, value), seconds=seconds)
     assert run.returncode == 2, (index, value)
     assert f"doesn't converge, and line {index + 1} (" in run.stderr, (index, value, run.stderr)
 
 
 def check_reported(lines, index, value):
-    run = review(retyped(lines, index, value))
+    run = timed_run(retyped(lines, index, value))
     assert run.returncode == 0 and "Step 1: reject line" in run.stdout, (index, value, run.stderr)
 
 

@@ -1,22 +1,17 @@
 #!/usr/bin/env python3
 """Reviews three stations of a traverse, each with 5,000 side shots. It takes a few seconds."""
 import math
-import os
-import subprocess
+
+from helpers.angles import angle_at, dms
+from helpers.tool import run_tool, write_network
 
 truth = {"A": (0, 0), "B": (0, 500), "S1": (200, 100), "S2": (500, 190), "S3": (800, 100)}
 lines = []
 
 
-def azimuth(start, end):
-    return math.atan2(truth[end][0] - truth[start][0], truth[end][1] - truth[start][1])
-
-
 def shoot(station, backsight, target, blunder=0.0):
     metres = math.dist(truth[station], truth[target]) + blunder
-    degrees = math.degrees(azimuth(station, target) - azimuth(station, backsight))
-    tenths = round(36000 * degrees) % (36000 * 360)
-    written = f"{tenths // 36000}-{tenths // 600 % 60}-{tenths % 600 / 10}"
+    written = dms(angle_at(truth[station], truth[backsight], truth[target]))
     lines.append(f"distance {station} {target} {metres:.4f} 3")
     lines.append(f"angle {station} {backsight} {target} {written} 2")
 
@@ -33,11 +28,9 @@ for backsight, station in [("B", "S1"), ("S1", "S2"), ("S2", "S3")]:
 
 for name, (east, north) in truth.items():
     lines.append(f"{'fixed' if name in ('A', 'B') else 'point'} {name} {east:.1f} {north:.1f}")
-with open("stations.net", "w") as file:
-    file.write("\n".join(lines))
+write_network("stations.net", lines)
 
-command = [os.environ["PROGRAM"], "stations.net", "list.csv", "--replace"]
-run = subprocess.run(command, input="y\n\ns\n", capture_output=True, text=True, timeout=60)
+run = run_tool(["stations.net", "list.csv", "--replace"], "y\n\ns\n", timeout=60)
 assert run.returncode == 0, run.stderr
 assert "Step 1: reject line 1 (distance S1 S2)?" in run.stdout
 assert "Degrees of freedom: 7  Sum of redundancy numbers: 7.000\n" in run.stdout

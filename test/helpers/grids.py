@@ -1,10 +1,10 @@
-"""The reviews' grid of 10,000 points, and timed runs, for the scripts that test the waits."""
+"""A square grid of 10,000 points, and timed runs, for the scripts that test how long a step takes."""
 import itertools
 import math
-import os
 import resource
 import signal
-import subprocess
+
+from helpers.tool import run_tool, write_network
 
 SIDE = 100
 STATIONS = [(i, j) for i in range(SIDE) for j in range(SIDE)]
@@ -33,17 +33,16 @@ def processor_seconds():
     return usage.ru_utime + usage.ru_stime
 
 
-def review(lines, answers="q\n", seconds=300):
-    with open("grid.net", "w") as file:
-        file.write("\n".join(lines))
+def timed_run(lines, seconds=300):
+    """Quits at this network's first question, and fails if getting there takes too long."""
+    write_network("grid.net", lines)
 
     def set_limits():
         resource.setrlimit(resource.RLIMIT_CORE, (0, 0))
         resource.setrlimit(resource.RLIMIT_CPU, (math.ceil(seconds), math.ceil(seconds)))
 
     before = processor_seconds()
-    command = [os.environ["PROGRAM"], "grid.net", "list.csv"]
-    run = subprocess.run(command, input=answers, capture_output=True, text=True, preexec_fn=set_limits)
+    run = run_tool(["grid.net", "list.csv"], "q\n", preexec_fn=set_limits)
     run.seconds = processor_seconds() - before
     assert run.returncode != -signal.SIGKILL and run.seconds < seconds, f"it took over {seconds:.1f} s"
     return run
@@ -51,6 +50,6 @@ def review(lines, answers="q\n", seconds=300):
 
 def longest_wait(side=SIDE):
     """Returns ten times as long as the plain grid takes."""
-    run = review(plain_grid(side))
+    run = timed_run(plain_grid(side))
     assert run.returncode == 0, run.stderr
     return 10 * run.seconds
