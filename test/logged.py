@@ -1,21 +1,19 @@
 #!/usr/bin/env python3
 """Answers from the keyboard of a real terminal, while the output goes to a log."""
-import os
-import pty
+import pathlib
 import random
-import select
-import subprocess
 import time
 
-NETWORK = os.path.join(os.path.dirname(os.path.abspath(__file__)), "..", "examples", "bridge.net")
+from helpers.terminals import CTRL_C, CTRL_D, PATIENCE, Terminal
+from helpers.tool import BRIDGE, run_tool
+
 QUESTIONS = ("[q]uit?", "know one?", "if any?", "[y/N]")
-CTRL_C, CTRL_D = "\x03", "\x04"
 
 # This tee starts late, so the first question is always open by the time that it prints the report.
 TEE = "| (trap '' INT; sleep 0.2; tee -i log)"
 
-with open(NETWORK) as bridge, open("site.net", "w") as file:
-    file.write(bridge.read().replace("point C     1710      1561", "fixed C 1710.400 1560.900"))
+three_fixed = BRIDGE.replace("point C     1710      1561", "fixed C 1710.400 1560.900")
+pathlib.Path("site.net").write_text(three_fixed)
 
 
 def read_log():
@@ -23,41 +21,31 @@ def read_log():
         return file.read()
 
 
-def review(redirection, answers):
+def run_logged(redirection, answers):
     """Types each answer once its question is in the log. Returns the exit code, log and screen."""
     open("log", "w").close()
-    pid, terminal = pty.fork()
-    if pid == 0:
-        command = f'trap : INT; "$PROGRAM" site.net list.csv --replace {redirection}'
-        os.execvpe("bash", ["bash", "-o", "pipefail", "-c", command], dict(os.environ, TERM="xterm"))
+    command = f'trap : INT; "$PROGRAM" site.net list.csv --replace {redirection}'
+    terminal = Terminal(["bash", "-o", "pipefail", "-c", command], TERM="xterm")
 
-    screen, deadline = b"", time.monotonic() + 30
+    deadline = time.monotonic() + PATIENCE
     for answered, keys in enumerate(answers):
         while sum(line.endswith(QUESTIONS) for line in read_log().split("\n")[:-1]) <= answered:
             assert time.monotonic() < deadline, f"question {answered + 1} isn't in {read_log()[-300:]!r}"
-            if select.select([terminal], [], [], 0.01)[0]:
-                screen += os.read(terminal, 65536)
+            terminal.read(0.01)
 
         # Ctrl-C makes the terminal drop what hasn't been read.
-        while select.select([terminal], [], [], 0)[0]:
-            screen += os.read(terminal, 65536)
-        os.write(terminal, keys.encode())
+        while terminal.read(0):
+            pass
+        terminal.type(keys)
 
-    try:
-        while True:
-            assert select.select([terminal], [], [], 30)[0], f"it's still running after {screen[-300:]!r}"
-            screen += os.read(terminal, 65536)
-    except OSError:  # That's how a terminal says that it has been closed.
-        os.close(terminal)
+    code = terminal.wait_for_exit()
 
     # The terminal echoes Ctrl-C in its own time, after it has sent the signal.
-    screen = screen.decode().replace("^C", "")
-    return os.waitstatus_to_exitcode(os.waitpid(pid, 0)[1]), read_log(), screen
+    return code, read_log(), terminal.screen.decode().replace("^C", "")
 
 
 def piped(answers):
-    command = [os.environ["PROGRAM"], "site.net", "list.csv", "--replace"]
-    return subprocess.run(command, input="".join(answers), capture_output=True, text=True).stdout
+    return run_tool(["site.net", "list.csv", "--replace"], "".join(answers)).stdout
 
 
 def echo(answers):
@@ -74,8 +62,8 @@ def shown(log, answers):
 
 
 answers = ["y\n", "wrong prism\n", "x\n", "f\n", "\n", "q\n", "n\n", "s\n"]
-assert review(TEE, answers) == (0, piped(answers), shown(piped(answers), answers))
-assert review("> log", answers) == (0, piped(answers), echo(answers))
+assert run_logged(TEE, answers) == (0, piped(answers), shown(piped(answers), answers))
+assert run_logged("> log", answers) == (0, piped(answers), echo(answers))
 
 # Each of these goes from the choices back to the choices, and has piped answers that print the same.
 detours = [
@@ -96,7 +84,7 @@ for redirection in [TEE, "> log", "2>&1 " + TEE]:
         turns = [(["y\n", "\n"], ["y\n", "\n"])] + random.choices(detours, k=12)
         keys = [key for typed, _ in turns for key in typed] + last_keys
         output = piped([line for _, lines in turns for line in lines] + last_lines)
-        code, log, screen = review(redirection, keys)
+        code, log, screen = run_logged(redirection, keys)
 
         # Standard error has the message at the end, and the line break after each ^C.
         ended = "blunder-review: the input ended, and nothing was saved\r\n"
@@ -106,6 +94,6 @@ for redirection in [TEE, "> log", "2>&1 " + TEE]:
 
 # Ctrl-C or Ctrl-D at the question about a reason cancels that step, and the review goes on.
 for key in CTRL_C, CTRL_D:
-    code, log, screen = review(TEE, ["y\n", key, "s\n"])
+    code, log, screen = run_logged(TEE, ["y\n", key, "s\n"])
     assert code == 0 and screen == shown(log, ["y\n", key, "s\n"]), screen
     assert "know one?\nNothing was rejected.\n" in log and log.endswith("Saved 0 rejections.\n"), log
