@@ -2,10 +2,11 @@
 """Names the list by every short path through some folders, files and links, on the real disk."""
 import itertools
 import os
-import shutil
-import subprocess
-import tempfile
 
+from helpers.tool import BRIDGE, run_tool
+from helpers.trees import temporary_tree, whole_tree
+
+files = {"bridge.net": BRIDGE, "file": "old"}
 links = {"to_folder": "folder", "to_file": "file", "to_new": "folder/new", "astray": "gone/new"}
 names = ["folder", "file", "missing", ".", "..", *links]
 paths = [
@@ -16,28 +17,14 @@ paths = [
 ]
 
 
-def make_tree(top):
-    """Returns the folder to work in, which is deep enough that no path leads out of `top`."""
-    here = os.path.join(top, "outer", "inner")
-    os.makedirs(os.path.join(here, "folder"))
-    shutil.copy(os.path.join(os.path.dirname(__file__), "../examples/bridge.net"), here)
-    with open(os.path.join(here, "file"), "w") as file:
-        file.write("old")
-    for name, target in links.items():
-        os.symlink(target, os.path.join(here, name))
-    for path in everything(top):
+def reset_times(here):
+    for path in whole_tree(here):
         os.utime(path, ns=(0, 0), follow_symlinks=False)
-    return here
 
 
-def everything(top):
-    below = [os.path.join(at, name) for at, folders, files in os.walk(top) for name in folders + files]
-    return [top] + below
-
-
-def times(top):
+def times(here):
     """A folder's time shows even a file that was made and removed again."""
-    return {path: os.lstat(path).st_mtime_ns for path in everything(top)}
+    return {path: path.lstat().st_mtime_ns for path in whole_tree(here)}
 
 
 def can_write(path):
@@ -49,16 +36,15 @@ def can_write(path):
 
 
 for path, options in itertools.product(paths, ([], ["--replace"])):
-    with tempfile.TemporaryDirectory(dir=os.getcwd()) as top:
-        here = make_tree(top)
+    with temporary_tree(["folder"], files, links) as here:
+        reset_times(here)
         target = os.path.join(here, path)
-        before, was_taken = times(top), os.path.lexists(target)
-        command = [os.environ["PROGRAM"], "bridge.net", path, *options]
-        run = subprocess.run(command, cwd=here, input="s\n", capture_output=True, text=True)
+        before, was_taken = times(here), os.path.lexists(target)
+        run = run_tool(["bridge.net", path, *options], "s\n", cwd=here)
         case = (path, options, run.returncode, run.stderr)
 
         if run.returncode == 2:
-            assert run.stdout == "" and times(top) == before, case
+            assert run.stdout == "" and times(here) == before, case
             assert len(run.stderr.splitlines()) == 1, case
 
         # The system says whether a file can be put there.
