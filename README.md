@@ -129,26 +129,47 @@ can't be, the cause is given and the review ends with exit code 1.
 
 ## Limits
 
-- A fixed point that's kilometres out can get the review refused at the start, with a reading blamed.
+### Networks that are refused
+
+- The network file has to be UTF-8, even in its comments. The refusal doesn't give the line.
+- A fixed point that's far out can get the review refused at the start, with a good reading blamed.
+  It needn't be kilometres out: 100 m is enough, beside a leg of 50 m.
+- A tiny sigma, such as 0.001" for an angle, can get a sound traverse called undetermined.
+- An adjustment is given up after 500 rounds. In each round, the correction to the coordinates is
+  halved until it improves the fit. With more than 1,000 new points, the adjustment is also given up
+  at the 20th round whose correction is cut to an eighth or less. That's what a distance in
+  millimetres does, and often one that's ten times too long. Now and then a distance in feet or an
+  angle that's 180° out does it too, above all in a long, narrow network. The review or the step is
+  then refused, and the reading that fits the file's coordinates worst is named.
+- A gross blunder can get a good reading proposed whose rejection is then refused. The review can go
+  no further until you correct the file.
+
+### Results that can mislead
+
 - Two fixed points can't be tested, so an error in either can only show up as bad readings.
 - A bad reading can make a good fixed point suspect, above all in a traverse. So can a wrong fixed
   point nearby, so compare the scores.
+- An adjustment has converged when its last correction changes the readings by at most 0.01 standard
+  deviations, and its residuals are as near to those of its coordinates. Beside a gross blunder, the
+  limit is about a ten-thousandth of that blunder. So beside one of about 3 km or more, a point that
+  can't be solved may still be given coordinates in the report.
+
+### Time
+
 - Testing takes time for each fixed point. With 30 among 10,000 points, a step takes up to about half
   as long again as it would untested. With 1,000 in a grid of that size, it takes a few seconds.
 - Long lines across a large network take time too. In that grid, 100 long distances or sights to 30
   landmarks make a step about twice as long, and 300 long distances at random about ten times.
+
+### Files and output
+
+- The list's line numbers are those of the network as it was read at the start, even if you edit the
+  file during the review.
+- If standard output can't be written, the exit code is 101, though the list may have been saved. If
+  it's a pipe whose reader has gone, the review ends at once with 141.
 - `--replace` saves through a link, to the file that it leads to. So another program that makes the
   list's name or FILE a link to the network, at the instant of the save, can destroy the network. A
   link from FILE to the list can destroy the list in the same way.
-- An adjustment is given up after 500 rounds. In each round, the correction to the coordinates is
-  halved until it improves the fit. With more than 1,000 new points, the adjustment is also given up
-  at the 20th round whose correction is cut to an eighth or less. That's what a distance in
-  millimetres does, and often one that's ten times too long. The review or the step is then refused,
-  and the reading that fits the file's coordinates worst is named.
-- An adjustment has converged when its last step changes the readings by at most 0.01 standard
-  deviations, and its residuals are as near to those of its coordinates. Beside a gross blunder, the
-  limit is about a ten-thousandth of that blunder. So beside one of about 3 km or more, a point that
-  can't be solved may still be given coordinates in the report.
 
 ## How far to trust it
 
