@@ -1,21 +1,44 @@
 # Blunder Review Console
 
-Finds the bad readings in a survey control network of angles and distances. It adjusts the network
-by least squares, and pages a report of every observation's residual, normalized residual and
-redundancy number. Then it proposes the worst observation for rejection. If you confirm, it adjusts
-again and proposes the next. It also tests the fixed points, and lets you set a wrong one free. At the
-end it saves the rejections and the freed points, with their reasons, as CSV, and if you ask, the
-cleaned network.
+This program helps a survey engineer find the bad readings in a control network of measured angles
+and distances. It adjusts the network by least squares, and shows a report of how well each reading,
+or observation, fits. Then it proposes the worst one for rejection. If you confirm, it adjusts again
+and proposes the next. It also tests the fixed points, and lets you set a wrong one free.
+
+At the end it saves a list of the rejections and the freed points, with their reasons, as CSV. If you
+ask, it saves a cleaned copy of the network too.
+
+## A first review
+
+[examples/bridge.net](examples/bridge.net) is a small network with two bad readings. From the top of
+this project, build the program and review it:
 
     stet build
     tmp/main examples/bridge.net rejections.csv
 
-After the report, it asks:
+The report comes first. If it doesn't fit the screen, it opens in a pager, which you leave with `q`.
+Then the program asks:
 
     Step 1: reject line 16 (distance B D)?
       Normalized residual -11.87, redundancy 0.535.
       The reading looks 48.7 mm too large.
     [y]es, [n]o, [r]eport, [s]ave and finish, [q]uit?
+
+Answer `y`, and give `wrong prism` as your reason. After the next report, answer `y` to line 31 too,
+and leave the reason blank. Testing is then complete, so answer `s`. That saves rejections.csv:
+
+    step,line,observation,residual,unit,normalized,redundancy,reason
+    "1","16","distance B D 737.931","-26.1","mm","-11.87","0.535","largest normalized residual above 3.29: wrong prism"
+    2,31,angle E D A 113-25-33.6,12.5,sec,7.76,0.645,largest normalized residual above 3.29
+
+You can also pipe the answers in, one on each line. This command does the same review, and saves over
+that list:
+
+    printf 'y\nwrong prism\ny\n\ns\n' | tmp/main examples/bridge.net rejections.csv --replace
+
+## Answers and options
+
+Type an answer at the choices, and then Enter. Only those that apply are offered.
 
 | Answer | What it does |
 |-|-|
@@ -27,19 +50,24 @@ After the report, it asks:
 | `s` | Saves the list, and with `--clean` the cleaned network, and finishes |
 | `q` | Finishes without saving |
 
-Answers can be piped in too, one on each line:
+The command is `tmp/main NETWORK REJECTIONS`, with any of these options.
 
-    printf 'y\nwrong prism\ny\n\ns\n' | tmp/main examples/bridge.net rejections.csv --replace
+| Option | What it does |
+|-|-|
+| `--critical N` | Sets the critical value, which a normalized residual has to exceed to be proposed. It's 3.29 by default |
+| `--floor N` | Sets the floor, which a reading's redundancy has to exceed for it to be tested. It's 0.01 by default |
+| `--clean FILE` | Saves the cleaned network too |
+| `--replace` | Allows saving over an existing list or FILE |
 
-If the output isn't a terminal, there's no pager, and each question goes there as a whole line. So to
-keep a log while you answer from the keyboard, add `| tee -i log`. Ctrl-C needs the `-i`. Without it,
-Ctrl-C ends `tee`, and the review ends with it and loses your steps.
+The pager is `$PAGER`, or else `less`. If the output isn't a terminal, there's no pager, and each
+question goes there as a whole line. So to keep a log while you answer from the keyboard, add
+`| tee -i log`. Ctrl-C needs the `-i`. Without it, Ctrl-C ends `tee`, and the review ends with it and
+loses your steps.
 
-`--critical N` sets the critical value (3.29), and `--floor N` the redundancy floor (0.01).
-`--clean FILE` saves the cleaned network too, and `--replace` allows saving over an existing list or
-FILE. The pager is `$PAGER`, or else `less`. The exit code is 0 after `s` or `q`, 1 if the input ends
-before either or FILE can't be saved, and 2 if the review can't begin. It can't if the folder for the
-list or FILE is missing or isn't a folder, or if either's own name is a folder.
+The exit code is 0 after `s` or `q`. It's 1 if the input ends before either, or if FILE can't be
+saved. It's 2 if the review can't begin, as when the network has a mistake or can't be adjusted. Nor
+can it begin if the folder for the list or FILE is missing or isn't a folder, or if either's own name
+is a folder.
 
 ## The network file
 
@@ -173,8 +201,11 @@ can't be, the cause is given and the review ends with exit code 1.
 
 ## How far to trust it
 
-**Proved.** These rules say what's done with the residuals, redundancy numbers and scores. Working out
-those numbers is only tested.
+### Proved
+
+The compiler proves these rules for every input. They say what's done with the residuals,
+redundancy numbers and scores. Working out those numbers is only tested.
+
 - The proposal has the largest normalized residual, ignoring sign, of the observations whose
   redundancy exceeds the floor, and it's above the critical value. If there is such an observation,
   one is proposed, unless you've just declined it.
@@ -217,7 +248,10 @@ those numbers is only tested.
 In all of these, an observation's or a point's line is the number that it got when the file was read.
 That it's the right line of the file is only tested.
 
-**Checked as it runs,** and it's proved that these checks can't be skipped:
+### Checked as it runs
+
+The program makes these checks itself, and it's proved that they can't be skipped.
+
 - At every adjustment, the redundancy numbers sum to the degrees of freedom, within 0.0005, and the
   iteration has converged. If not, the network or the step is refused. Adding up the numbers and
   measuring the convergence are only tested. Converging doesn't show that the coordinates are right:
@@ -226,13 +260,43 @@ That it's the right line of the file is only tested.
   link, and if so it doesn't save. Before it replaces FILE, it also asks whether that's the list.
   Another program could still change a link between that check and the save (see "Limits").
 
-**Only tested:** reading the file and your answers; the least-squares arithmetic, including a fixed
-point's shift and score and whether it's untested; that a sound network, step or save is accepted, and
-an undetermined network or a missing folder refused; that a network file which is renamed during the
-review isn't saved over; that a new review of the cleaned network begins with the last report's
-residuals and coordinates, to the last bit; how long a step takes, and when an adjustment is given up;
-what the log and the screen get when the output isn't a terminal; which file a refusal speaks of; and
-the rest of what the report and the prompts say, including the critical value that they print. Whole
-reviews are compared with a plain model, which makes each rejected line a comment, writes `point` for
-each freed `fixed`, and adjusts afresh. The warnings are compared with another, and the shifts with a
-third.
+### Only tested
+
+Tests cover the rest, on chosen and generated inputs, but nothing proves it.
+
+- The network file and your answers are read correctly.
+- The least-squares arithmetic is right. That includes a fixed point's shift and score, which are
+  compared with a plain model, and whether the point is untested.
+- A sound network, step or save is accepted. An undetermined network or a missing folder is refused.
+- An adjustment is given up when "Limits" says, and a step in a large network takes seconds.
+- A network file that's renamed during the review isn't saved over.
+- A refused name's message speaks of the right file.
+- A new review of the cleaned network begins with the last report's residuals and coordinates, to the
+  last bit.
+- When the output isn't a terminal, the log and the screen get whole lines.
+- The report and the prompts say the right things, including the critical value that they print. The
+  warnings are compared with a plain model.
+- Whole reviews agree with a plain model, which makes each rejected line a comment, writes `point`
+  for each freed `fixed`, and adjusts afresh.
+
+## Working on the program
+
+[SPEC.md](SPEC.md) is the owner's brief, and [NOTES.md](NOTES.md) has the rules that a change has to
+keep. `stet prove --thorough` proves the claims, and `stet test --thorough --scripts` runs every test.
+
+| In src/ | What it does |
+|-|-|
+| main | Reads the command line, and chooses the exit code |
+| session, dialog | Hold the conversation, on a terminal or through pipes |
+| status, report | Word the proposal with its warnings, and the report |
+| review | Keeps the state of a review, and takes or undoes a step |
+| snooping, screening, control | Choose the proposal, the reading to check and the suspect points |
+| adjustment | Adjusts a network, or says why it can't be |
+| least_squares, shifts, effort | Iterate, estimate a fixed point's shift and decide when to give up |
+| ordering, envelope, geometry | Order the unknowns, solve the equations and work out readings |
+| network, network_file | Describe a network, and read its file |
+| saving | Decides where a file may be saved, and writes it |
+| rejection_list, cleaned_network | Make the text of the two files |
+
+A module's tests are beside it. Those in src/scenes/ run whole reviews on a simulated machine. The
+scripts in test/ run the built program, on a real disk and terminal and with large networks.

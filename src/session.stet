@@ -127,7 +127,7 @@ fn available_commands(review: Review) -> List<Command> {
 
 // Says where the review stands, and asks what to do. Returns none if the input has ended.
 fn ask_command(review: Review) -> Command? {
-  // Nothing is printed between the status and the choices.
+  // The choices follow this very state's status, whose own claims say what it tells.
   claim before read_command(_) {
     last Console.print(text) returned _ and text == status.render(review)
   }
