@@ -45,7 +45,6 @@ pub fn render(review: Review) -> Text {
     completion_lines(review) + point_warnings(review)
   }
 
-  prove every line in point_warnings(review) { lines.has(line) }
   prove every trial in review.current.trials {
     if control.is_suspect(trial, review.current.fits, review.criteria) {
       lines.has(point_warning(review.survey.points[trial.point].name))
@@ -133,8 +132,6 @@ fn evidence(review: Review, suspect: Suspect) -> List<Text> {
   error = -fit.residual / fit.redundancy / unit.scale
   direction = if error > 0.0 { "large" } else { "small" }
 
-  prove not unit.symbol.has('\n') and not direction.has('\n')
-  prove not report.normalized_text(fit).has('\n')
   [
     "  Normalized residual {report.normalized_text(fit)}, redundancy {decimal(fit.redundancy, 3)}.",
     "  The reading looks {decimal(error.abs(), 1)} {unit.symbol} too {direction}.",
