@@ -92,8 +92,9 @@ fn proposal_lines(review: Review, suspect: Suspect) -> List<Text> {
   claim every line in point_warnings(review) { result.has(line) }
 
   warnings = reading_warnings(review, suspect) + point_warnings(review)
+  is_crowded = warnings.size > max_warnings_in_view
   var lines = [headline(review, suspect)] + evidence(review, suspect) + warnings
-  if warnings.size > max_warnings_in_view { lines.push(headline(review, suspect)) }
+  if is_crowded { lines.push(headline(review, suspect)) }
   lines
 }
 
